@@ -1,0 +1,3 @@
+# Kaleidoscope in Curved Space
+
+Says whether a mirrored triangle fits a sphere, a plane or a hyperbolic disk.
