@@ -1,0 +1,62 @@
+// Which point of the space each spot of the picture shows.
+import vectors { Vec2, Vec3, vec2, vec3 }
+import ./space { Space }
+
+pub type Side = Int where it >= 1, "has to be at least 1"
+
+pub data View { space: Space, width: Side, height: Side }
+
+// How much of the picture's shorter side a globe or a disk spans.
+const fill = 0.96
+
+// How far it is from a flat field's center to its nearer edges, where a triangle's area is 1.
+const field_radius = 7.0
+
+// The disk ends where 1 - radius² falls to this, which is within a pixel of the true rim in a
+// picture 400,000 pixels wide. Much closer, rounding could leave a point outside the hyperbolic
+// plane, and no number of reflections would bring it back.
+const rim_gap = 1e-5
+
+// The globe leans, so that corner P is above its center and a little to the left. In radians.
+const tilt = 0.6
+const roll = 0.25
+
+// Moves every spot by a sliver of a pixel. Otherwise a whole diagonal of them could lie exactly on
+// a mirror, and rounding would speckle it with the colors of both sides.
+const nudge = vec2(1.3e-5, 0.7e-5)
+
+// Converts pixels from the top left to a place on the page, whose y points up, and where a globe
+// or a disk is the unit circle.
+fn View.place(self, spot: Vec2<F64>) -> Vec2<F64> {
+  (width, height) = (F64(@width), F64(@height))
+  centered = vec2(spot.x - width / 2.0, height / 2.0 - spot.y) + nudge
+  centered.scale(2.0 / (fill * min(width, height)))
+}
+
+// Returns none for a spot that's outside the globe or the disk.
+pub fn View.point_at(self, spot: Vec2<F64>) -> Vec3<F64>? {
+  place = @place(spot)
+  match @space {
+    :sphere => lean(try on_globe(place))
+    :plane => Vec3.of(place.scale(field_radius * fill), 1.0)
+    :disk => on_hyperboloid(place)
+  }
+}
+
+// The near half of a ball, seen from far away along the z axis.
+fn on_globe(place: Vec2<F64>) -> Vec3<F64>? {
+  gap = 1.0 - place.length_squared()
+  if gap < 0.0 { none } else { Vec3.of(place, gap.sqrt()) }
+}
+
+fn lean(seen: Vec3<F64>) -> Vec3<F64> {
+  upright = seen.xy().rotate(vec2(roll.cos(), -roll.sin()))
+  tipped = vec2(upright.y, seen.z).rotate(vec2(tilt.cos(), tilt.sin()))
+  vec3(upright.x, tipped.x, tipped.y)
+}
+
+// Poincaré's disk, in which angles are true and straight lines are arcs of circles.
+fn on_hyperboloid(place: Vec2<F64>) -> Vec3<F64>? {
+  gap = 1.0 - place.length_squared()
+  if gap < rim_gap { none } else { Vec3.of(place.scale(2.0 / gap), 2.0 / gap - 1.0) }
+}

@@ -1,0 +1,46 @@
+import ./mirrors { Mirrors }
+import ./space { Corners }
+
+type Column = Int where 0 <= it < 300
+type Row = Int where 0 <= it < 200
+
+fn wide(space: Space) -> View { View { space, width: 300, height: 200 } }
+
+test "each spot shows a point of the space, or is outside the circle" (
+  space: Space,
+  column: Column,
+  row: Row,
+) {
+  spot = vec2(F64(column) + 0.5, F64(row) + 0.5)
+  is_in_circle = (spot - vec2(150.0, 100.0)).length() < 96.0
+  shown = wide(space).point_at(spot)
+  expect (shown is not none) == (space == :plane or is_in_circle)
+
+  point = shown else return
+  match space {
+    :sphere => expect point.length().is_near(1.0, 1e-12)
+    :plane => expect point.z == 1.0
+    :disk => expect point.z.is_near(point.xy().length().hypot(1.0), 1e-9)
+  }
+}
+
+test "the disk is Poincaré's, so halfway to the rim is ln 3 from the center" {
+  point = wide(:disk).point_at(vec2(150.0, 52.0)) else panic("outside the disk")
+  expect point.z.acosh().is_near(F64(3).ln(), 1e-5)
+  expect point.y > 0.0 and point.x.abs() < 1e-5
+}
+
+test "the globe leans corner P up and to the left" {
+  expect lean(vec3(-0.14, 0.547, 0.825)).z.is_near(1.0, 1e-3)
+}
+
+test "even the last points before the rim fold back" {
+  corners = each(Corners { p: 7, q: 3, r: 2 }, Corners { p: 4, q: 4, r: 4 })
+  mirrors = Mirrors(corners)
+  for degrees in 0..360 {
+    angle = (F64(degrees) + 0.3).to_radians()
+    place = vec2(angle.cos(), angle.sin()).scale((1.0 - rim_gap * 1.001).sqrt())
+    point = on_hyperboloid(place) else panic("outside the disk")
+    expect mirrors.fold(mirrors.locate(point), 100) is not none
+  }
+}
