@@ -1,5 +1,5 @@
 // These tests run the real main on a simulated machine.
-import server/scenarios { CommandResult, run_command }
+import server/scenarios { CommandResult, check_all_or_nothing, run_command }
 
 fn with_tool(scene: fn()) { scenarios.run(main, autostart: false, scene) }
 
@@ -7,11 +7,51 @@ fn refusal(message: Str) -> CommandResult {
   CommandResult { exit_code: 2, stderr: "kaleidoscope: {message} (see --help)\n" }
 }
 
+fn report(space: Str, pixels: Str = "0 pixels", limit: Str = "1,000 reflections") -> CommandResult {
+  CommandResult { stderr: "{space}\n{pixels} exceeded the limit of {limit}\n" }
+}
+
 test "names the space, and says why" with scenarios {
   with_tool(() => {
-    expect run_command("5 3 2").stdout == "sphere, since 1/5 + 1/3 + 1/2 > 1\n"
-    expect run_command("6 3 2").stdout == "plane, since 1/6 + 1/3 + 1/2 = 1\n"
-    expect run_command("7 3 2").stdout == "hyperbolic disk, since 1/7 + 1/3 + 1/2 < 1\n"
+    expect run_command("5 3 2 --width 4 -o a") == report("sphere, since 1/5 + 1/3 + 1/2 > 1")
+    expect run_command("6 3 2 --width 4 -o a") == report("plane, since 1/6 + 1/3 + 1/2 = 1")
+    expect run_command("7 3 2 --width 4 -o a")
+      == report("hyperbolic disk, since 1/7 + 1/3 + 1/2 < 1")
+  })
+}
+
+test "pixels over the limit get the border color, and are counted" with scenarios {
+  with_tool(() => {
+    expect run_command("3 3 3 --width 3 --height 2 --limit 1 --border '#414243'") == CommandResult {
+      ..report("plane, since 1/3 + 1/3 + 1/3 = 1", "6 pixels", "1 reflection"),
+      stdout: "P6\n3 2\n255\n" + "ABC".repeat(6),
+    }
+  })
+}
+
+test "whatever fails, the file is the old poster or the new one" with scenarios {
+  with_tool(() => {
+    expect run_command("5 3 2 --width 3 -o poster.ppm").exit_code == 0
+    check_all_or_nothing("7 3 2 --width 4 -o poster.ppm")
+  })
+}
+
+test "says when the poster can't be saved" with scenarios {
+  with_tool(() => {
+    expect run_command("7 3 2 --width 4 -o nowhere/a") == CommandResult {
+      exit_code: 3,
+      stderr: "kaleidoscope: couldn't write the poster: \"nowhere/a\": no such file or folder\n",
+    }
+  })
+}
+
+test "refuses options that are out of range" with scenarios {
+  with_tool(() => {
+    expect run_command("3 3 3 --width 0") == refusal("--width: has to be at least 1")
+    expect run_command("3 3 3 --height 0") == refusal("--height: has to be at least 1")
+    expect run_command("3 3 3 --limit -1") == refusal("--limit: can't be negative")
+    expect run_command("3 3 3 --border '#fff8'") == refusal("--border: can't be transparent")
+    expect run_command("3 3 3 --width 4000000000") == refusal("that's too many pixels to count")
   })
 }
 

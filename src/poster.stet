@@ -1,0 +1,74 @@
+// Colors each pixel, and writes them as a binary PPM.
+import colors { Color }
+import parallel
+import vectors { Vec2, vec2 }
+import ./mirrors { Limit, Mirrors }
+import ./paint { Paint }
+import ./view { View }
+
+pub data Poster { view: View, mirrors: Mirrors, limit: Limit, border: Paint }
+
+type Pixel = painted(Color) | over_limit
+
+// A run of the picture's pixels, and how many of them exceeded the limit.
+data Band { bytes: List<u8>, over_limit: Int }
+
+fn Poster.sample(self, spot: Vec2<F64>) -> Pixel {
+  point = @view.point_at(spot) else return :painted(@border)
+  folded = @mirrors.fold(@mirrors.locate(point), @limit) else return :over_limit
+  :painted(paint.checker(folded.reflections))
+}
+
+// Pixels are numbered in reading order.
+fn Poster.pixel(self, index: Int) -> Pixel {
+  @sample(vec2(F64(index % @view.width) + 0.5, F64(index / @view.width) + 0.5))
+}
+
+spec fn shows(bytes: [u8], index: Int, color: Color) -> Bool {
+  bytes[3 * index] == color.red()
+    and bytes[3 * index + 1] == color.green()
+    and bytes[3 * index + 2] == color.blue()
+}
+
+fn encode(pixels: [Pixel], border: Color) -> Band {
+  claim result.bytes.size == 3 * pixels.size
+  claim result.over_limit == pixels.count(pixel => pixel is :over_limit)
+  claim every i in 0..pixels.size {
+    match pixels[i] {
+      :painted(color) => shows(result.bytes, i, color)
+      :over_limit => shows(result.bytes, i, border)
+    }
+  }
+
+  var bytes = List<u8>()
+  for pixel in pixels {
+    color = match pixel {
+      :painted(painted) => painted
+      :over_limit => border
+    }
+
+    bytes.push(color.red())
+    bytes.push(color.green())
+    bytes.push(color.blue())
+  }
+
+  Band { bytes, over_limit: pixels.count(pixel => pixel is :over_limit) }
+}
+
+// Returns how many pixels exceeded the limit. It draws a band at a time, so that a large poster
+// takes no more memory than a small one.
+pub fn Poster.write<E>(self, add: fn([u8]) fails E, band_size: Int = 1 << 18) -> Int {
+  require band_size > 0
+
+  add("P6\n{@view.width} {@view.height}\n255\n")
+  area = @view.width * @view.height
+  var over_limit = 0
+  for start in 0..area by band_size {
+    pixels = parallel.filled_by(min(band_size, area - start), i => @pixel(start + i))
+    band = encode(pixels, @border)
+    add(band.bytes)
+    over_limit += band.over_limit
+  }
+
+  over_limit
+}

@@ -1,0 +1,72 @@
+import math { pi }
+import ./space { Corners }
+
+type SmallSide = Int where 1 <= it <= 24
+type SmallLimit = Int where 0 <= it <= 30
+type BandSize = Int where 1 <= it <= 100
+
+const green = colors.rgb(0, 255, 0)
+
+fn checkerboard(corners: Corners, width: Int, height: Int, limit: Limit = 1000) -> Poster {
+  view = View { space: corners.space(), width, height }
+  Poster { view, mirrors: Mirrors(corners), limit, border: green }
+}
+
+// What a reader of the file sees, and the count that was reported.
+data Picture { pixels: List<Color>, over_limit: Int }
+
+fn Poster.picture(self, band_size: Int = 1000) -> Picture {
+  var file = List<u8>()
+  over_limit = @write(bytes => file.extend(bytes), band_size)
+  body = file.strip_prefix("P6\n{@view.width} {@view.height}\n255\n") else panic("a bad header")
+  expect body.size == 3 * @view.width * @view.height
+  Picture { pixels: body.chunks(3).map(rgb => colors.rgb(rgb[0], rgb[1], rgb[2])), over_limit }
+}
+
+// The mirrors of 4 4 2 are a grid of squares and their diagonals. This counts those that lie
+// between a pixel and the first triangle, which is how many reflections the pixel needs.
+fn grid_lines_crossed(index: Int, width: Int, height: Int) -> Int {
+  step = 14.0 / F64(min(width, height)) / 2.0  // The long side of a triangle of area 1 is 2.
+  x = (F64(index % width) + 0.5 - F64(width) / 2.0 + 1.3e-5) * step
+  y = (F64(height) / 2.0 - F64(index / width) - 0.5 + 0.7e-5) * step
+  [x, y, x + y, x - y].sum(across => across.floor().abs().to_int() else panic("not a number"))
+}
+
+test "4 4 2 is a checkerboard on squared paper, as far as the limit" (
+  width: SmallSide,
+  height: SmallSide,
+  limit: SmallLimit,
+  band_size: BandSize,
+) {
+  needed = List.filled_by(width * height, index => grid_lines_crossed(index, width, height))
+  pixels = needed.map(n => if n > limit { green } else { [paint.gold, paint.blue][n % 2] })
+  expect checkerboard(Corners { p: 4, q: 4, r: 2 }, width, height, limit).picture(band_size)
+    == Picture { pixels, over_limit: needed.count(n => n > limit) }
+}
+
+test "the count is of the pixels that the limit turned to the border color" (
+  limit: SmallLimit,
+  band_size: BandSize,
+) {
+  corners = each(Corners { p: 5, q: 3, r: 2 }, Corners { p: 7, q: 3, r: 2 })
+  whole = checkerboard(corners, 20, 16).picture()
+  limited = checkerboard(corners, 20, 16, limit).picture(band_size)
+  var changed = 0
+  for i, color in limited.pixels {
+    if color == whole.pixels[i] { continue }
+    expect color == green
+    changed += 1
+  }
+
+  expect whole.over_limit == 0 and limited.over_limit == changed
+}
+
+test "the colors alternate through 2P wedges around the disk's center" {
+  p = each(4, 5, 7, 12)
+  poster = checkerboard(Corners { p, q: 5, r: 3 }, 200, 200)
+  for wedge in 0..2 * p {
+    angle = (F64(wedge) + 0.5) * pi / F64(p)
+    spot = vec2(100.0 + 20.0 * angle.cos(), 100.0 - 20.0 * angle.sin())
+    expect poster.sample(spot) == :painted([paint.gold, paint.blue][wedge % 2])
+  }
+}
