@@ -6,6 +6,7 @@ pub type Paint = Color where it.alpha() == 255, "can't be transparent"
 
 pub const gold = colors.rgb(245, 205, 130)
 pub const blue = colors.rgb(10, 50, 125)
+pub const ivory = colors.rgb(250, 243, 224)
 pub const charcoal = colors.rgb(20, 18, 26)
 
 // The color of the checkerboard's triangle that is this many reflections from the first.

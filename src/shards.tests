@@ -1,0 +1,70 @@
+type Weight = Int where 0 <= it <= 9
+type Point { p: Weight, q: Weight, r: Weight } where p + q + r > 0
+
+const red = colors.rgb(255, 0, 0)
+const lime = colors.rgb(0, 255, 0)
+
+fn seen(text: Str, p: F64, q: F64, r: F64) -> Color { color_at(parse(text), Trilinear { p, q, r }) }
+
+// Positive if the three points turn the same way as the corners P, Q and R.
+fn turn(a: Point, b: Point, c: Point) -> Int {
+  a.p * (b.q * c.r - b.r * c.q) - a.q * (b.p * c.r - b.r * c.p) + a.r * (b.p * c.q - b.q * c.p)
+}
+
+test "a three-sided shard covers what whole-number geometry says it does" (
+  a: Point,
+  b: Point,
+  c: Point,
+) {
+  shards = parse("red: " + [a, b, c].map(v => "{v.p},{v.q},{v.r}").join(" "))
+  for p in 1..7 {
+    for q in 1..7 {
+      point = Point { p, q, r: 3 }
+      turns = [turn(a, b, point), turn(b, c, point), turn(c, a, point)]
+      if turns.has(0) { continue }  // It's in line with an edge, where either color would do.
+      is_covered = turns.all(t => t > 0) or turns.all(t => t < 0)
+      expect color_at(shards, Trilinear { p: F64(p), q: F64(q), r: 3.0 })
+        == if is_covered { red } else { paint.ivory }
+    }
+  }
+}
+
+test "a shard can have a notch" {
+  arrowhead = "red: 1,0,0 0,1,0 1,1,1 0,0,1"
+  expect seen(arrowhead, 3.0, 1.0, 1.0) == red
+  expect seen(arrowhead, 2.0, 5.0, 1.0) == red
+  expect seen(arrowhead, 1.0, 3.0, 3.0) == paint.ivory
+}
+
+test "later shards lie on top" {
+  text = "red: 1,0,0 0,1,0 0,0,1\nlime: 1,0,0 1,1,0 1,0,1"
+  expect seen(text, 5.0, 1.0, 1.0) == lime
+  expect seen(text, 1.0, 1.0, 1.0) == red
+}
+
+test "only the ratios of a point's numbers matter" {
+  expect seen("red: 1e308,1e308,0 0,1e-320,1e-320 0.5,0,0.5", 1.0, 1.0, 1.0) == red
+}
+
+test "reads comments, blank lines, a Windows file and any CSS color" {
+  text = "\u{feff}// Mine\r\n\r\n  rgb(0 255 0) :\t1,0,0  0,1,0 0,0,1 // all of it\r\n"
+  expect seen(text, 1.0, 2.0, 3.0) == lime
+  expect seen("", 1.0, 2.0, 3.0) == paint.ivory
+}
+
+test "says which line is wrong, and why" {
+  (line, problem) = each(
+    ("red 1,0,0 0,1,0 0,0,1", Problem.no_colon),
+    ("reddish: 1,0,0 0,1,0 0,0,1", Problem.unknown_color),
+    ("#f008: 1,0,0 0,1,0 0,0,1", Problem.transparent),
+    ("red: 1,0 0,1,0 0,0,1", Problem.bad_point),
+    ("red: 1,0,0,0 0,1,0 0,0,1", Problem.bad_point),
+    ("red: nan,0,0 0,1,0 0,0,1", Problem.bad_point),
+    ("red: 1e999,0,0 0,1,0 0,0,1", Problem.bad_point),
+    ("red: 2,-1,0 0,1,0 0,0,1", Problem.outside),
+    ("red: 0,0,0 0,1,0 0,0,1", Problem.outside),
+    ("red: 1,0,0 0,1,0", Problem.too_few_points),
+  )
+  expect parse("// First\n\n{line}") fails BadLine { number: 3, problem: found }
+    and found == problem
+}
