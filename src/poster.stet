@@ -2,21 +2,31 @@
 import colors { Color }
 import parallel
 import vectors { Vec2, vec2 }
-import ./mirrors { Limit, Mirrors }
+import ./mirrors { Folded, Limit, Mirrors }
 import ./paint { Paint }
+import ./shards { Shard }
 import ./view { View }
 
-pub data Poster { view: View, mirrors: Mirrors, limit: Limit, border: Paint }
+pub type Pattern = checkerboard | glass(List<Shard>)
+
+pub data Poster { view: View, mirrors: Mirrors, pattern: Pattern, limit: Limit, border: Paint }
 
 type Pixel = painted(Color) | over_limit
 
 // A run of the picture's pixels, and how many of them exceeded the limit.
 data Band { bytes: List<u8>, over_limit: Int }
 
+fn Pattern.color(self, folded: Folded) -> Color {
+  match self {
+    :checkerboard => paint.checker(folded.reflections)
+    :glass(pieces) => shards.color_at(pieces, folded.point)
+  }
+}
+
 fn Poster.sample(self, spot: Vec2<F64>) -> Pixel {
   point = @view.point_at(spot) else return :painted(@border)
   folded = @mirrors.fold(@mirrors.locate(point), @limit) else return :over_limit
-  :painted(paint.checker(folded.reflections))
+  :painted(@pattern.color(folded))
 }
 
 // Pixels are numbered in reading order.

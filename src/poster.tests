@@ -9,7 +9,7 @@ const green = colors.rgb(0, 255, 0)
 
 fn checkerboard(corners: Corners, width: Int, height: Int, limit: Limit = 1000) -> Poster {
   view = View { space: corners.space(), width, height }
-  Poster { view, mirrors: Mirrors(corners), limit, border: green }
+  Poster { view, mirrors: Mirrors(corners), pattern: :checkerboard, limit, border: green }
 }
 
 // What a reader of the file sees, and the count that was reported.
@@ -68,5 +68,18 @@ test "the colors alternate through 2P wedges around the disk's center" {
     angle = (F64(wedge) + 0.5) * pi / F64(p)
     spot = vec2(100.0 + 20.0 * angle.cos(), 100.0 - 20.0 * angle.sin())
     expect poster.sample(spot) == :painted([paint.gold, paint.blue][wedge % 2])
+  }
+}
+
+test "the shards are mirrored in each wedge around the disk's center" {
+  // The bisector of corner P runs from 1,0,0 to 0,1,1. This shard is the half beside PQ.
+  half = shards.parse("blue: 1,0,0 0,1,0 0,1,1")
+  p = each(4, 5, 7, 12)
+  poster = Poster { ..checkerboard(Corners { p, q: 5, r: 3 }, 200, 200), pattern: :glass(half) }
+  (shard, bare) = (colors.rgb(0, 0, 255), paint.ivory)
+  for half_wedge in 0..4 * p {
+    angle = (F64(half_wedge) + 0.5) * pi / F64(2 * p)
+    spot = vec2(100.0 + 20.0 * angle.cos(), 100.0 - 20.0 * angle.sin())
+    expect poster.sample(spot) == :painted([shard, bare, bare, shard][half_wedge % 4])
   }
 }

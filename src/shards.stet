@@ -57,6 +57,13 @@ pub fn parse(text: Str) -> List<Shard> {
   shards
 }
 
+const jewels_file: [u8] = embed "../shards/jewels.txt"
+
+// The shards for someone who hasn't given any.
+pub fn built_in() -> List<Shard> {
+  parse(jewels_file.utf8_lossy()) catch bad { panic("line {bad.number} of jewels.txt is wrong") }
+}
+
 // A point is inside if a ray from it crosses the outline an odd number of times.
 fn Shard.covers(self, point: Vec2<F64>) -> Bool {
   var is_inside = false, from = @outline[@outline.size - 1]
