@@ -19,6 +19,7 @@ data Options {
   out: cli.File?,       // where to save the PPM, in place of standard output
   width: Side = 1000,   // in pixels
   height: Side?,        // in pixels, if it isn't the same as the width
+  smooth: Side = 3,     // average N by N samples in each pixel
   limit: Limit = 1000,  // the most reflections that a pixel may take
   border: Paint?,       // the color around the picture, and of pixels that exceed the limit
 }
@@ -65,6 +66,7 @@ fn Options.poster(self) -> Poster {
     pattern: @pattern(),
     limit: @limit,
     border: @border else paint.charcoal,
+    smooth: @smooth,
   }
 }
 

@@ -50,9 +50,9 @@ test "draws the shards in a file" with scenarios {
   })
 }
 
-test "a checkerboard has only its two colors" with scenarios {
+test "without smoothing, a checkerboard has only its two colors" with scenarios {
   with_tool(() => {
-    expect run_command("6 3 2 --width 8 --checkerboard -o a").exit_code == 0
+    expect run_command("6 3 2 --width 8 --checkerboard --smooth 1 -o a").exit_code == 0
     file = read_file_bytes("a") else panic("nothing was saved")
     seen = Set.of(file.last_items(8 * 8 * 3).chunks(3).map(rgb => codec.hex(rgb)))
     expect seen.keys().sorted() == ["0a327d", "f5cd82"]
@@ -97,6 +97,7 @@ test "refuses options that are out of range" with scenarios {
   with_tool(() => {
     expect run_command("3 3 3 --width 0") == refusal("--width: has to be at least 1")
     expect run_command("3 3 3 --height 0") == refusal("--height: has to be at least 1")
+    expect run_command("3 3 3 --smooth 0") == refusal("--smooth: has to be at least 1")
     expect run_command("3 3 3 --limit -1") == refusal("--limit: can't be negative")
     expect run_command("3 3 3 --border '#fff8'") == refusal("--border: can't be transparent")
     expect run_command("3 3 3 --width 4000000000") == refusal("that's too many pixels to count")

@@ -1,5 +1,6 @@
 // The colors of a poster.
 import colors { Color }
+import vectors { Vec3, vec3 }
 
 // A PPM has no transparency.
 pub type Paint = Color where it.alpha() == 255, "can't be transparent"
@@ -20,4 +21,28 @@ pub proof fn one_reflection_gives_the_negative(reflections: Int) {
   claim checker(reflections).red() + checker(reflections + 1).red() == 255
   claim checker(reflections).green() + checker(reflections + 1).green() == 255
   claim checker(reflections).blue() + checker(reflections + 1).blue() == 255
+}
+
+const channel_light: List<F64> = List.filled_by(256, n => colors.srgb_to_linear(F64(n) / 255.0))
+
+// The amounts of red, green and blue light in a color. Colors are mixed in this form, so that
+// detail too fine to see is as bright as it would look from far away.
+pub fn to_light(color: Color) -> Vec3<F64> {
+  vec3(channel_light[color.red()], channel_light[color.green()], channel_light[color.blue()])
+}
+
+fn channel(light: F64) -> u8 {
+  u8((colors.linear_to_srgb(light) * 255.0).round().to_int_clamped(0, 255))
+}
+
+pub fn from_light(light: Vec3<F64>) -> Color {
+  colors.rgb(channel(light.x), channel(light.y), channel(light.z))
+}
+
+test "a color mixed with itself is unchanged" {
+  for n in 0..=255 {
+    color = colors.rgb(u8(n), u8(255 - n), u8(n / 2))
+    light = to_light(color)
+    expect from_light((light + light + light).scale(1.0 / 3.0)) == color
+  }
 }

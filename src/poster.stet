@@ -1,15 +1,22 @@
 // Colors each pixel, and writes them as a binary PPM.
 import colors { Color }
 import parallel
-import vectors { Vec2, vec2 }
+import vectors { Vec2, Vec3, vec2 }
 import ./mirrors { Folded, Limit, Mirrors }
 import ./paint { Paint }
 import ./shards { Shard }
-import ./view { View }
+import ./view { Side, View }
 
 pub type Pattern = checkerboard | glass(List<Shard>)
 
-pub data Poster { view: View, mirrors: Mirrors, pattern: Pattern, limit: Limit, border: Paint }
+pub data Poster {
+  view: View,
+  mirrors: Mirrors,
+  pattern: Pattern,
+  limit: Limit,
+  border: Paint,
+  smooth: Side,  // A pixel is the average of a square of samples, with this many on a side.
+}
 
 type Pixel = painted(Color) | over_limit
 
@@ -29,9 +36,35 @@ fn Poster.sample(self, spot: Vec2<F64>) -> Pixel {
   :painted(@pattern.color(folded))
 }
 
-// Pixels are numbered in reading order.
+// The middle of one cell of a pixel's grid of samples. Pixels are numbered in reading order.
+fn Poster.spot(self, index: Int, across: Int, down: Int) -> Vec2<F64> {
+  within = vec2(F64(across) + 0.5, F64(down) + 0.5).scale(1.0 / F64(@smooth))
+  vec2(F64(index % @view.width), F64(index / @view.width)) + within
+}
+
+// Whether the first `count` samples in one row of a pixel's grid are all within the limit.
+spec fn Poster.all_fold(self, index: Int, count: Int, down: Int) -> Bool {
+  every across in 0..count { @sample(@spot(index, across, down)) is not :over_limit }
+}
+
+// One sample over the limit puts the whole pixel over it, so a pixel that's counted has exactly the
+// border color, and none that isn't counted has any part missing.
 fn Poster.pixel(self, index: Int) -> Pixel {
-  @sample(vec2(F64(index % @view.width) + 0.5, F64(index / @view.width) + 0.5))
+  claim (result is not :over_limit) == every down in 0..@smooth { @all_fold(index, @smooth, down) }
+
+  var light = Vec3.zero<F64>()
+  for down in 0..@smooth {
+    invariant every above in 0..down { @all_fold(index, @smooth, above) }
+
+    for across in 0..@smooth {
+      invariant @all_fold(index, across, down)
+
+      :painted(color) = @sample(@spot(index, across, down)) else return :over_limit
+      light = light + paint.to_light(color)
+    }
+  }
+
+  :painted(paint.from_light(light.scale(1.0 / F64(@smooth).powi(2))))
 }
 
 spec fn shows(bytes: [u8], index: Int, color: Color) -> Bool {

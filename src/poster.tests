@@ -9,7 +9,14 @@ const green = colors.rgb(0, 255, 0)
 
 fn checkerboard(corners: Corners, width: Int, height: Int, limit: Limit = 1000) -> Poster {
   view = View { space: corners.space(), width, height }
-  Poster { view, mirrors: Mirrors(corners), pattern: :checkerboard, limit, border: green }
+  Poster {
+    view,
+    mirrors: Mirrors(corners),
+    pattern: :checkerboard,
+    limit,
+    border: green,
+    smooth: 1,
+  }
 }
 
 // What a reader of the file sees, and the count that was reported.
@@ -82,4 +89,27 @@ test "the shards are mirrored in each wedge around the disk's center" {
     spot = vec2(100.0 + 20.0 * angle.cos(), 100.0 - 20.0 * angle.sin())
     expect poster.sample(spot) == :painted([shard, bare, bare, shard][half_wedge % 4])
   }
+}
+
+test "a smoothed pixel averages the pixels of a larger picture, unless one is over the limit" (
+  limit: SmallLimit,
+) {
+  corners = each(Corners { p: 6, q: 3, r: 2 }, Corners { p: 7, q: 3, r: 2 })
+  small = Poster { ..checkerboard(corners, 9, 7, limit), smooth: 3 }
+  large = checkerboard(corners, 27, 21, limit)
+  picture = small.picture()
+  var over_limit = 0
+  for index, color in picture.pixels {
+    first = index / 9 * 81 + index % 9 * 3
+    parts = [0, 1, 2, 27, 28, 29, 54, 55, 56].map(offset => large.pixel(first + offset))
+    var light = vectors.vec3(0.0, 0.0, 0.0)
+    for part in parts {
+      if part is :painted(sample) { light = light + paint.to_light(sample).scale(1.0 / 9.0) }
+    }
+
+    if parts.has(:over_limit) { over_limit += 1 }
+    expect color == if parts.has(:over_limit) { green } else { paint.from_light(light) }
+  }
+
+  expect picture.over_limit == over_limit
 }
