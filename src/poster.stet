@@ -59,8 +59,9 @@ fn Poster.pixel(self, index: Int) -> Pixel {
     for across in 0..@smooth {
       invariant @all_fold(index, across, down)
 
-      :painted(color) = @sample(@spot(index, across, down)) else return :over_limit
-      light = light + paint.to_light(color)
+      spot = @spot(index, across, down)
+      :painted(color) = @sample(spot) else return :over_limit
+      light = light + paint.to_light(color).scale(@view.brightness(spot))
     }
   }
 

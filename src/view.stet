@@ -21,6 +21,10 @@ const rim_gap = 1e-5
 const tilt = 0.6
 const roll = 0.25
 
+// The globe is lit from the upper left, and its dark side keeps this much of its light.
+const lamp = vec3(-0.36, 0.48, 0.8)
+const ambient = 0.22
+
 // Moves every spot by a sliver of a pixel. Otherwise a whole diagonal of them could lie exactly on
 // a mirror, and rounding would speckle it with the colors of both sides.
 const nudge = vec2(1.3e-5, 0.7e-5)
@@ -41,6 +45,14 @@ pub fn View.point_at(self, spot: Vec2<F64>) -> Vec3<F64>? {
     :plane => Vec3.of(place.scale(field_radius * fill), 1.0)
     :disk => on_hyperboloid(place)
   }
+}
+
+// The share of its light that a spot keeps. Only the globe is shaded, so that it looks round.
+pub fn View.brightness(self, spot: Vec2<F64>) -> F64 {
+  if @space != :sphere { return 1.0 }
+  normal = on_globe(@place(spot)) else return 1.0
+  facing = max(normal.dot(lamp), 0.0)
+  ambient + (1.0 - ambient) * facing * facing
 }
 
 // The near half of a ball, seen from far away along the z axis.

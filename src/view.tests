@@ -44,3 +44,15 @@ test "even the last points before the rim fold back" {
     expect mirrors.fold(mirrors.locate(point), 100) is not none
   }
 }
+
+test "only the globe is shaded, and never to black" (space: Space, column: Column, row: Row) {
+  spot = vec2(F64(column), F64(row))
+  brightness = wide(space).brightness(spot)
+  is_on_globe = space == :sphere and wide(space).point_at(spot) is not none
+  expect if is_on_globe { 0.2 < brightness < 1.0 } else { brightness == 1.0 }
+}
+
+test "the globe is brightest at the upper left" {
+  expect wide(:sphere).brightness(vec2(115.0, 54.0)) > 0.99
+  expect wide(:sphere).brightness(vec2(210.0, 165.0)) < 0.25
+}
