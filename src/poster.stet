@@ -99,19 +99,28 @@ fn encode(pixels: [Pixel], border: Color) -> Band {
   Band { bytes, over_limit: pixels.count(pixel => pixel is :over_limit) }
 }
 
+spec fn Poster.count_over_limit(self, end: Int) -> Int {
+  range_list(0, end).count(index => @pixel(index) is :over_limit)
+}
+
 // Returns how many pixels exceeded the limit. It draws a band at a time, so that a large poster
 // takes no more memory than a small one.
 pub fn Poster.write<E>(self, add: fn([u8]) fails E, band_size: Int = 1 << 18) -> Int {
   require band_size > 0
 
+  claim if succeeds { result == @count_over_limit(@view.width * @view.height) }
+
   add("P6\n{@view.width} {@view.height}\n255\n")
   area = @view.width * @view.height
-  var over_limit = 0
-  for start in 0..area by band_size {
+  var start = 0, over_limit = 0
+  while start < area {
+    invariant 0 <= start <= area and over_limit == @count_over_limit(start)
+
     pixels = parallel.filled_by(min(band_size, area - start), i => @pixel(start + i))
     band = encode(pixels, @border)
     add(band.bytes)
     over_limit += band.over_limit
+    start += pixels.size
   }
 
   over_limit
