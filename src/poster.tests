@@ -113,3 +113,27 @@ test "a smoothed pixel averages the pixels of a larger picture, unless one is ov
 
   expect picture.over_limit == over_limit
 }
+
+test "the globe of 2 2 2 is eight octants in alternate colors" (column: SmallSide, row: SmallSide) {
+  poster = checkerboard(Corners { p: 2, q: 2, r: 2 }, 25, 25)
+  spot = vec2(F64(column), F64(row))
+  expected = match poster.view.point_at(spot) {
+    some(point) => if point.x * point.y * point.z > 0.0 { paint.gold } else { paint.blue }
+    none => green
+  }
+
+  expect poster.sample(spot) == :painted(expected)
+}
+
+test "the sharpest corner looks like any other very sharp one" {
+  sharpest = checkerboard(Corners { p: 3, q: 2, r: Int.max_value() }, 40, 40).picture()
+  expect sharpest == checkerboard(Corners { p: 3, q: 2, r: 1_000_000 }, 40, 40).picture()
+  expect sharpest.over_limit == 0 and sharpest.pixels.has(paint.blue)
+}
+
+test "triangles too thin to reach are counted, and not drawn wrongly" {
+  huge = Int.max_value()
+  (p, q, r) = each((huge, 2, 2), (2, huge, 2), (2, 2, huge), (huge, huge, huge))
+  picture = checkerboard(Corners { p, q, r }, 4, 4).picture()
+  expect picture == Picture { pixels: List.filled(16, green), over_limit: 12 }
+}

@@ -1,0 +1,18 @@
+#!/bin/sh
+# Draws print-sized posters with the built program, $PROGRAM.
+set -eu
+
+# A4 at 300 dots to the inch. The default limit has to be enough for every pixel, in each space.
+for corners in '5 3 2' '6 3 2' '7 3 2'; do
+  "$PROGRAM" $corners --width 2480 --height 3508 -o poster.ppm 2> report
+  test "$(wc -c < poster.ppm)" -eq $((17 + 2480 * 3508 * 3))
+  grep -q '^0 pixels exceeded' report
+done
+
+# A flat field has no margin, so its border-colored pixels are just those over the limit. The
+# border's bytes are "ZZZ", and neither color of the checkerboard has a Z in it.
+"$PROGRAM" 6 3 2 --checkerboard --smooth 1 --limit 9 --border '#5a5a5a' \
+  --width 2480 --height 3508 -o poster.ppm 2> report
+counted=$(sed -n 's/ pixels exceeded.*//p' report | tr -d ,)
+test "$counted" -gt 0
+test "$(LC_ALL=C tr -cd Z < poster.ppm | wc -c)" -eq $((3 * counted))
