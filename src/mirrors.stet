@@ -87,6 +87,11 @@ fn Mirrors.reflect_inward(self, point: Trilinear) -> Trilinear {
   }
 }
 
+// The claims' own test, so that a slip in `is_inside` can't make them true.
+spec fn is_in_triangle(point: Trilinear) -> Bool {
+  point.p >= 0.0 and point.q >= 0.0 and point.r >= 0.0
+}
+
 spec fn Mirrors.after(self, start: Trilinear, reflections: Int) -> Trilinear {
   if reflections <= 0 { start } else { @reflect_inward(@after(start, reflections - 1)) }
 }
@@ -94,15 +99,13 @@ spec fn Mirrors.after(self, start: Trilinear, reflections: Int) -> Trilinear {
 // Returns none if the point needs more reflections than the limit.
 pub fn Mirrors.fold(self, start: Trilinear, limit: Limit) -> Folded? {
   claim if result is some(folded) {
-    folded.point.p >= 0.0
-      and folded.point.q >= 0.0
-      and folded.point.r >= 0.0
+    is_in_triangle(folded.point)
       and folded.reflections <= limit
       and identical(folded.point, @after(start, folded.reflections))
   }
 
   claim if result is none {
-    every n in 0..=limit { not @after(start, n).is_inside() }
+    every n in 0..=limit { not is_in_triangle(@after(start, n)) }
   }
 
   claim terminates
@@ -110,7 +113,7 @@ pub fn Mirrors.fold(self, start: Trilinear, limit: Limit) -> Folded? {
   var point = start, reflections = 0
   while not point.is_inside() {
     invariant 0 <= reflections <= limit and identical(point, @after(start, reflections))
-    invariant every n in 0..reflections { not @after(start, n).is_inside() }
+    invariant every n in 0..reflections { not is_in_triangle(@after(start, n)) }
 
     if reflections == limit { return none }
     point = @reflect_inward(point)
