@@ -15,4 +15,18 @@
 3. In a checkerboard, two triangles that share a side have opposite colors.
 4. A pixel is reflected until it's in the triangle, and never more often than the limit.
 5. Every pixel that exceeds the limit has the border color, and the count is of exactly those.
-6. A run that fails never leaves me half a poster, and no run overwrites my shards.
+6. A run that fails never leaves half a poster at `--out`, and `--out` never replaces my shards.
+
+## Other rules
+- A corner is a whole number from 2 to 2^63 - 1.
+- The border color also surrounds a globe or a disk. Those pixels aren't counted.
+- A pixel is the average of `--smooth` by `--smooth` samples, so colors blend along an edge. If any
+  sample exceeds the limit, the whole pixel does. Needing exactly the limit doesn't exceed it.
+- A globe is tilted and shaded, in a checkerboard too. The border color is never shaded.
+- A globe or a disk spans 96% of the shorter side. A flat field fills the picture, with 196
+  triangles' worth of area in a square one.
+- The disk's outermost 1/200,000 of its radius is drawn as outside it, since floats can't fold it.
+- Where no shard lies, the triangle is ivory. An empty file of shards is allowed.
+- Colors can't be transparent, and a shard's points can't be outside the triangle. Where an outline
+  crosses itself, what it encloses twice is left bare.
+- The output is always a binary PPM, whatever the file is called, and replaces a file of that name.
