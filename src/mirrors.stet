@@ -113,7 +113,6 @@ pub fn Mirrors.fold(self, start: Trilinear, limit: Limit) -> Folded? {
   var point = start, reflections = 0
   while not point.is_inside() {
     invariant 0 <= reflections <= limit and identical(point, @after(start, reflections))
-    invariant every n in 0..reflections { not is_in_triangle(@after(start, n)) }
 
     if reflections == limit { return none }
     point = @reflect_inward(point)

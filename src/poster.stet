@@ -54,8 +54,6 @@ fn Poster.pixel(self, index: Int) -> Pixel {
 
   var light = Vec3.zero<F64>()
   for down in 0..@smooth {
-    invariant every above in 0..down { @all_fold(index, @smooth, above) }
-
     for across in 0..@smooth {
       invariant @all_fold(index, across, down)
 
