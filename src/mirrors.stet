@@ -104,11 +104,17 @@ pub fn Mirrors.fold(self, start: Trilinear, limit: Limit) -> Folded? {
       and identical(folded.point, @after(start, folded.reflections))
   }
 
+  // A point that's inside is never reflected again.
+  claim if result is some(folded) {
+    every n in 0..folded.reflections { not is_in_triangle(@after(start, n)) }
+  }
+
   claim if result is none {
     every n in 0..=limit { not is_in_triangle(@after(start, n)) }
   }
 
   claim terminates
+  claim never panics
 
   var point = start, reflections = 0
   while not point.is_inside() {
@@ -120,4 +126,19 @@ pub fn Mirrors.fold(self, start: Trilinear, limit: Limit) -> Folded? {
   }
 
   Folded { point, reflections }
+}
+
+// The limit only decides whether a point is folded, and never where it lands or by how many steps.
+pub proof fn any_limit_that_is_enough_gives_the_same_fold(
+  mirrors: Mirrors,
+  start: Trilinear,
+  limit: Limit,
+  other_limit: Limit,
+) {
+  claim if mirrors.fold(start, limit) is some(folded) {
+    match mirrors.fold(start, other_limit) {
+      some(other) => identical(other, folded)
+      none => other_limit < folded.reflections
+    }
+  }
 }
