@@ -15,12 +15,16 @@ pub fn checker(reflections: Int) -> Color {
   if reflections % 2 == 0 { gold } else { blue }
 }
 
+pub spec fn are_negatives(one: Color, other: Color) -> Bool {
+  one.red() + other.red() == 255
+    and one.green() + other.green() == 255
+    and one.blue() + other.blue() == 255
+}
+
 pub proof fn one_reflection_gives_the_negative(reflections: Int) {
   require 0 <= reflections < Int.max_value()
 
-  claim checker(reflections).red() + checker(reflections + 1).red() == 255
-  claim checker(reflections).green() + checker(reflections + 1).green() == 255
-  claim checker(reflections).blue() + checker(reflections + 1).blue() == 255
+  claim are_negatives(checker(reflections), checker(reflections + 1))
 }
 
 const channel_light: List<F64> = List.filled_by(256, n => colors.srgb_to_linear(F64(n) / 255.0))

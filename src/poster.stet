@@ -30,10 +30,38 @@ fn Pattern.color(self, folded: Folded) -> Color {
   }
 }
 
+// Returns none if the spot is outside the globe or the disk, or exceeds the limit.
+spec fn Poster.fold_at(self, spot: Vec2<F64>) -> Folded? {
+  @mirrors.fold(@mirrors.locate(try @view.point_at(spot)), @limit)
+}
+
 fn Poster.sample(self, spot: Vec2<F64>) -> Pixel {
+  claim match @fold_at(spot) {
+    some(folded) => match @pattern {
+      :checkerboard => result == :painted(paint.checker(folded.reflections))
+      :glass(pieces) => result == :painted(shards.color_at(pieces, folded.point))
+    }
+    none => result == if @view.point_at(spot) is none { :painted(@border) } else { :over_limit }
+  }
+
   point = @view.point_at(spot) else return :painted(@border)
   folded = @mirrors.fold(@mirrors.locate(point), @limit) else return :over_limit
   :painted(@pattern.color(folded))
+}
+
+pub proof fn spots_one_reflection_apart_have_opposite_colors(
+  poster: Poster,
+  here: Vec2<F64>,
+  there: Vec2<F64>,
+) {
+  require poster.pattern is :checkerboard
+  require poster.fold_at(here) is some(near)
+    and poster.fold_at(there) is some(far)
+    and far.reflections == near.reflections + 1
+
+  claim poster.sample(here) is :painted(one)
+    and poster.sample(there) is :painted(other)
+    and paint.are_negatives(one, other)
 }
 
 // The middle of one cell of a pixel's grid of samples. Pixels are numbered in reading order.
