@@ -94,7 +94,8 @@ fn Poster.pixel(self, index: Int) -> Pixel {
   :painted(paint.from_light(light.scale(1.0 / F64(@smooth).powi(2))))
 }
 
-spec fn shows(bytes: [u8], index: Int, color: Color) -> Bool {
+spec fn shows(bytes: [u8], index: Int, pixel: Pixel, border: Color) -> Bool {
+  color = if pixel is :painted(painted) { painted } else { border }
   bytes[3 * index] == color.red()
     and bytes[3 * index + 1] == color.green()
     and bytes[3 * index + 2] == color.blue()
@@ -103,12 +104,7 @@ spec fn shows(bytes: [u8], index: Int, color: Color) -> Bool {
 fn encode(pixels: [Pixel], border: Color) -> Band {
   claim result.bytes.size == 3 * pixels.size
   claim result.over_limit == pixels.count(pixel => pixel is :over_limit)
-  claim every i in 0..pixels.size {
-    match pixels[i] {
-      :painted(color) => shows(result.bytes, i, color)
-      :over_limit => shows(result.bytes, i, border)
-    }
-  }
+  claim every i in 0..pixels.size { shows(result.bytes, i, pixels[i], border) }
 
   var bytes = List<u8>()
   for pixel in pixels {
@@ -129,6 +125,8 @@ spec fn Poster.count_over_limit(self, end: Int) -> Int {
   range_list(0, end).count(index => @pixel(index) is :over_limit)
 }
 
+fn Poster.header(self) -> Text { "P6\n{@view.width} {@view.height}\n255\n" }
+
 // Returns how many pixels exceeded the limit. It draws a band at a time, so that a large poster
 // takes no more memory than a small one.
 pub fn Poster.write<E>(self, add: fn([u8]) fails E, band_size: Int = 1 << 18) -> Int {
@@ -136,7 +134,7 @@ pub fn Poster.write<E>(self, add: fn([u8]) fails E, band_size: Int = 1 << 18) ->
 
   claim if succeeds { result == @count_over_limit(@view.width * @view.height) }
 
-  add("P6\n{@view.width} {@view.height}\n255\n")
+  add(@header())
   area = @view.width * @view.height
   var start = 0, over_limit = 0
   while start < area {
@@ -150,4 +148,32 @@ pub fn Poster.write<E>(self, add: fn([u8]) fails E, band_size: Int = 1 << 18) ->
   }
 
   over_limit
+}
+
+// Whether these bytes are the header and then the poster's first pixels, each in its own place.
+spec fn Poster.begins_with(self, file: [u8]) -> Bool {
+  file.starts_with(@header()) and every index in 0..(file.size - @header().size) / 3 {
+    shows(file[@header().size..], index, @pixel(index), @border)
+  }
+}
+
+pub data Written { file: List<u8>, over_limit: Int }
+
+// Collects all that `write` hands on. A function can't make claims about the calls of its own
+// closure, so those about the bytes of `write` stand here.
+pub fn Poster.written(self, band_size: Int) -> Written {
+  require band_size > 0
+
+  claim result.file.size == @header().size + 3 * @view.width * @view.height
+  claim @begins_with(result.file)
+  claim result.over_limit == @count_over_limit(@view.width * @view.height)
+
+  var file = List<u8>()
+  over_limit = @write(bytes => {
+    invariant file.is_empty() or @begins_with(file)
+
+    file.extend(bytes)
+  }, band_size)
+
+  Written { file, over_limit }
 }

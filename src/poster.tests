@@ -23,8 +23,7 @@ fn checkerboard(corners: Corners, width: Int, height: Int, limit: Limit = 1000) 
 data Picture { pixels: List<Color>, over_limit: Int }
 
 fn Poster.picture(self, band_size: Int = 1000) -> Picture {
-  var file = List<u8>()
-  over_limit = @write(bytes => file.extend(bytes), band_size)
+  Written { file, over_limit } = @written(band_size)
   body = file.strip_prefix("P6\n{@view.width} {@view.height}\n255\n") else panic("a bad header")
   expect body.size == 3 * @view.width * @view.height
   Picture { pixels: body.chunks(3).map(rgb => colors.rgb(rgb[0], rgb[1], rgb[2])), over_limit }
