@@ -60,6 +60,23 @@ fn Options.pattern(self) -> Pattern {
 }
 
 fn Options.poster(self) -> Poster {
+  // The corners stay in the order given, and the view is of the space that they fit.
+  claim if succeeds {
+    asked = Corners { p: @p, q: @q, r: @r }
+    identical(result.mirrors, Mirrors(asked)) and result.view.space == asked.space()
+  }
+
+  claim if succeeds {
+    result.view.width == @width
+      and result.view.height == (@height else @width)
+      and result.smooth == @smooth
+      and result.limit == @limit
+      and result.border == (@border else paint.charcoal)
+      and (result.pattern is :checkerboard) == @checkerboard
+  }
+
+  claim if @shards is none { succeeds }
+
   Poster {
     view: View { space: @corners().space(), width: @width, height: @height else @width },
     mirrors: Mirrors(@corners()),
@@ -70,16 +87,31 @@ fn Options.poster(self) -> Poster {
   }
 }
 
+fn print_report(options: Options, over_limit: Int) {
+  io.print_error(options.corners().explanation())
+  (pixels, limit) = (over_limit.with_noun("pixel", "pixels"), options.limit)
+  io.print_error("{pixels} exceeded the limit of {limit.with_noun("reflection", "reflections")}")
+}
+
 fn run(options: Options) {
+  // What's written is the poster that was asked for, and what's reported is its count.
+  claim before Poster.write(written, _, _) {
+    any Options.poster(given) returned asked {
+      identical(given, options) and identical(written, asked)
+    }
+  }
+
+  claim Poster.write.calls.size <= 1
+  claim before print_report(_, count) { last Poster.write returned counted and count == counted }
+  claim if succeeds { io.save_or_print returned _ and print_report called }
+
   poster = options.poster()
   var over_limit = 0
   io.save_or_print(options.out?.path(), add => { over_limit = poster.write(add) }) catch e {
     fail write_failure(e)
   }
 
-  io.print_error(options.corners().explanation())
-  (pixels, limit) = (over_limit.with_noun("pixel", "pixels"), options.limit)
-  io.print_error("{pixels} exceeded the limit of {limit.with_noun("reflection", "reflections")}")
+  print_report(options, over_limit)
 }
 
 fn main() -> u8 {
