@@ -9,6 +9,10 @@ import ./shards
 import ./space { Corner, Corners }
 import ./view { Side, View }
 
+// Only `run` changes a file, and only by a call that saves all or nothing.
+claim never uses files except [files.read, io.save_or_print]
+claim never uses files except [files.read, run]
+
 // Draws the kaleidoscope of a mirrored triangle whose angles are 180/P, 180/Q and 180/R degrees.
 data Options {
   p: Corner,
@@ -105,9 +109,24 @@ fn run(options: Options) {
   claim before print_report(_, count) { last Poster.write returned counted and count == counted }
   claim if succeeds { io.save_or_print returned _ and print_report called }
 
+  // It saves only to `--out`, and only after learning that that isn't the file of shards.
+  claim before io.save_or_print(target, _) { identical(target, options.out?.path()) }
+  claim before io.save_or_print(target, _) {
+    if target is some(out) and options.shards is some(file) {
+      any io.is_same_file(first, second) returned false {
+        identical(first, file.path()) and identical(second, out)
+      }
+    }
+  }
+
   poster = options.poster()
   var over_limit = 0
-  io.save_or_print(options.out?.path(), add => { over_limit = poster.write(add) }) catch e {
+  io.save_or_print(options.out?.path(), add => {
+    // The file is replaced if this succeeds, so it mustn't hide a failure halfway through.
+    claim if succeeds { Poster.write returned _ }
+
+    over_limit = poster.write(add)
+  }) catch e {
     fail write_failure(e)
   }
 

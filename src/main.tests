@@ -86,6 +86,10 @@ test "whatever fails, the file is the old poster or the new one" with scenarios 
   })
 }
 
+test "whatever fails, a new file is a whole poster or isn't there" with scenarios {
+  with_tool(() => check_all_or_nothing("7 3 2 --width 4 --shards whole.txt -o poster.ppm"))
+}
+
 test "says when the poster can't be saved" with scenarios {
   with_tool(() => {
     expect run_command("7 3 2 --width 4 -o nowhere/a")
