@@ -1,3 +1,5 @@
+import random
+import /test/tiling { Tiling }
 import ./space { Space }
 
 type SmallCorner = Int where 2 <= it <= 12
@@ -52,7 +54,7 @@ fn Model.image(self, point: Vec3<F64>, walk: [Side]) -> Vec3<F64> {
 }
 
 fn Mirrors.folded(self, point: Vec3<F64>) -> Folded {
-  @fold(@locate(point), 1000) else panic("the point exceeded the limit")
+  @fold(point, 1000) else panic("the point exceeded the limit")
 }
 
 fn Trilinear.is_near(self, other: Trilinear) -> Bool {
@@ -110,7 +112,7 @@ test "the far side of a sphere is one reflection away for each mirror circle" {
   (p, q, r, circles) = each((3, 3, 2, 6), (4, 3, 2, 9), (5, 3, 2, 15), (2, 2, 9, 10))
   corners = Corners { p, q, r }
   mirrors = Mirrors(corners)
-  antipode = mirrors.locate(Model(corners).mix([1, 2, 3]).scale(-1.0))
+  antipode = Model(corners).mix([1, 2, 3]).scale(-1.0)
   expect mirrors.fold(antipode, circles)?.reflections == circles
   expect mirrors.fold(antipode, circles - 1) is none
 }
@@ -119,4 +121,78 @@ test "a sliver of a sphere keeps its shape" {
   huge = Int.max_value()
   expect altitude(Corners { p: huge, q: 2, r: 2 }).is_near(1.0, 1e-12)
   expect (altitude(Corners { p: 2, q: 2, r: huge }) * F64(huge)).is_near(pi, 1e-12)
+}
+
+// How far rounding may move a point of the chart as it's folded. On the disk that grows with the
+// square of z, to 1/5,000 at the rim.
+fn tolerance(model: Tiling, place: Vec2<F64>) -> F64 { 1e-9 + 5e-15 * model.lift(place).z.powi(2) }
+
+fn Trilinear.error_from(self, distances: Vec3<F64>) -> F64 {
+  (vec3(@p, @q, @r) - distances).over(distances.map(d => 1.0 + d)).max_abs_component()
+}
+
+// Rounding can put a point on either side of a mirror that's within a billionth of its place.
+fn counts_nearby(model: Tiling, angle: F64, radius: F64) -> List<Int?> {
+  [(1e-9, 0.0), (-1e-9, 0.0), (0.0, 1e-9), (0.0, -1e-9)].map(((around, outward)) => {
+    place = tiling.direction(angle * (1.0 + around)).scale(radius * (1.0 + outward))
+    model.land(place, 1000)?.mirrors_crossed
+  })
+}
+
+test "folding agrees with the model out to the rim, for blunt corners and the sharpest" {
+  sizes = [2, 3, 4, 5, 6, 7, 13, 100, 1000, 1_000_000, Int.max_value()]
+  (p, q, r) = (each(sizes), each(sizes), each(sizes))
+  (mirrors, model) = (Mirrors(Corners { p, q, r }), Tiling(p, q, r))
+
+  // The model can't draw a sphere's thinnest slivers, so the next test has those.
+  if model.curvature > 0.0 and max(p, max(q, r)) > 1000 { return }
+
+  // Going further around P than this would only exceed the limit.
+  reach = min(pi, 1100.0 * pi / F64(p))
+  var rng = random.new(1)
+  for gap in [0.999, 0.9, 0.5, 0.1, 1e-2, 1e-3, 1e-4, 1e-5] {
+    for _ in 0..8 {
+      radius = (1.0 - gap).sqrt() * if model.curvature < 0.0 { 1.0 } else { 20.0 }
+      angle = (2.0 * rng.float() - 1.0) * reach
+      place = tiling.direction(angle).scale(radius)
+      (found, expected) = (mirrors.fold(model.lift(place), 1000), model.land(place, 1000))
+      expect found?.reflections == expected?.mirrors_crossed
+        or counts_nearby(model, angle, radius).has(found?.reflections)
+      if found is some(folded) and expected is some(landing) {
+        expect folded.point.error_from(landing.distances) < tolerance(model, place)
+      }
+    }
+  }
+}
+
+test "a sphere's slivers are counted by their longitude around the sharp corner" {
+  n = each(20_001, 1_000_000, 1_000_000_000, Int.max_value())
+  (sliver, height) = (each(-20_000, -999, -2, -1, 0, 1, 2, 999, 20_000), each(0.6, -0.6))
+  Vec2 { x, y } = tiling.direction((F64(sliver) + 0.3) * pi / F64(n)).scale(0.8)
+  (corners, point) = each(
+    (Corners { p: n, q: 2, r: 2 }, vec3(x, y, height)),
+    (Corners { p: 2, q: n, r: 2 }, vec3(height, y, x)),
+    (Corners { p: 2, q: 2, r: n }, vec3(y, height, x)),
+  )
+  needed = sliver.abs() + if height < 0.0 { 1 } else { 0 }
+  expect Mirrors(corners).fold(point, 30_000)?.reflections == needed
+}
+
+// Rounding once pushed these off the disk, and they took thousands of reflections too many. The
+// counts were worked out with 60 digits.
+test "a point near the rim stays on the disk on its way around a sharp corner" {
+  (p, angle, needed) = each((1000, 2.5, 817), (3000, 1.5, 1450), (3000, 2.0, 1926))
+  point = Tiling(p, 3, 2).lift(tiling.direction(angle).scale((1.0 - 1.1e-5).sqrt()))
+  expect Mirrors(Corners { p, q: 3, r: 2 }).fold(point, 20_000)?.reflections == needed
+}
+
+test "a point on a mirror doesn't get stuck there" {
+  p = each(2, 3, 4, 5, 6, 7, 100)
+  (mirrors, model) = (Mirrors(Corners { p, q: 3, r: 3 }), Tiling(p, 3, 3))
+  for mirror in 0..2 * p {
+    for step in 0..100 {
+      place = tiling.direction(F64(mirror) * pi / F64(p)).scale(F64(step) / 100.0)
+      expect mirrors.fold(model.lift(place), 2 * p + 50) is not none
+    }
+  }
 }

@@ -32,7 +32,7 @@ fn Pattern.color(self, folded: Folded) -> Color {
 
 // Returns none if the spot is outside the globe or the disk, or exceeds the limit.
 spec fn Poster.fold_at(self, spot: Vec2<F64>) -> Folded? {
-  @mirrors.fold(@mirrors.locate(try @view.point_at(spot)), @limit)
+  @mirrors.fold(try @view.point_at(spot), @limit)
 }
 
 fn Poster.sample(self, spot: Vec2<F64>) -> Pixel {
@@ -45,7 +45,7 @@ fn Poster.sample(self, spot: Vec2<F64>) -> Pixel {
   }
 
   point = @view.point_at(spot) else return :painted(@border)
-  folded = @mirrors.fold(@mirrors.locate(point), @limit) else return :over_limit
+  folded = @mirrors.fold(point, @limit) else return :over_limit
   :painted(@pattern.color(folded))
 }
 

@@ -41,7 +41,7 @@ test "even the last points before the rim fold back" {
     angle = (F64(degrees) + 0.3).to_radians()
     place = vec2(angle.cos(), angle.sin()).scale((1.0 - rim_gap * 1.001).sqrt())
     point = on_hyperboloid(place) else panic("outside the disk")
-    expect mirrors.fold(mirrors.locate(point), 100) is not none
+    expect mirrors.fold(point, 100) is not none
   }
 }
 

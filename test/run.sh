@@ -9,4 +9,8 @@ cmp saved.ppm printed.ppm
 test "$(wc -c < saved.ppm)" -eq $((15 + 300 * 200 * 3))
 grep -q 'hyperbolic disk' report
 
+# No pixel of this needs 3,100 reflections, but rounding once left 22 at the rim over the limit.
+"$PROGRAM" 3000 3 2 --width 73 --limit 20000 -o sharp.ppm 2> report
+grep -q '^0 pixels exceeded' report
+
 "$PROGRAM" --help | grep -q usage
