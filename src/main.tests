@@ -1,16 +1,36 @@
 // These tests run the real main on a simulated machine.
 import codec
+import colors
 import server/scenarios {
   CommandResult, check_all_or_nothing, read_file, read_file_bytes, run_command,
 }
+import /test/plain_poster { Request }
+import /test/tiling { Tiling }
+
+type SmallSide = Int where 1 <= it <= 24
+type SmallSmooth = Int where 1 <= it <= 4
+type SmallLimit = Int where 0 <= it <= 60
+type Filling = checkerboard | built_in | from_file
 
 const whole_triangle = "#585960: 1,0,0 0,1,0 0,0,1\n"
+
+// No two corners are alike, the shards overlap, and some of the triangle is bare. The last is a
+// five-pointed star, which encloses its middle twice.
+const lopsided = """
+  crimson: 1,0,0 1,1,0 3,0,1
+  steelblue: 0,1,0 1,2,0 1,1,1 0,1,2
+  seagreen: 8,1,1 1,4,2 4,1,4 4,4,1 1,2,4
+  """
 
 fn with_tool(scene: fn()) {
   scenarios.run(
     main,
     autostart: false,
-    files: [("whole.txt", whole_triangle), ("bad.txt", "\nred: 1,0,0 0,1,0\n")],
+    files: [
+      ("whole.txt", whole_triangle),
+      ("lopsided.txt", lopsided),
+      ("bad.txt", "\nred: 1,0,0 0,1,0\n"),
+    ],
     scene,
   )
 }
@@ -23,6 +43,55 @@ fn refusal(message: Str) -> CommandResult { failure(2, "{message} (see --help)")
 
 fn report(space: Str, pixels: Str = "0 pixels", limit: Str = "1,000 reflections") -> CommandResult {
   CommandResult { stderr: "{space}\n{pixels} exceeded the limit of {limit}\n" }
+}
+
+fn expect_draws(arguments: Str, request: Request) {
+  expected = request.draw()
+  with_tool(() => {
+    ran = run_command("{arguments} -o a")
+    expect ran.exit_code == 0 and read_file_bytes("a") == expected.file
+    expect ran.stderr.contains("\n{expected.over_limit.with_noun("pixel", "pixels")} exceeded")
+  })
+}
+
+test "draws the model's poster, byte for byte, whatever the options" (
+  width: SmallSide,
+  height: SmallSide,
+  smooth: SmallSmooth,
+  limit: SmallLimit,
+  filling: Filling,
+) with scenarios {
+  (p, q, r) = each((5, 3, 2), (2, 3, 4), (6, 3, 2), (4, 2, 4), (7, 3, 2), (3, 40, 5))
+  (option, pieces): (Str, List<plain_poster.Shard>?) = match filling {
+    :checkerboard => ("--checkerboard", none)
+    :built_in => ("", plain_poster.jewels())
+    :from_file => ("--shards lopsided.txt", plain_poster.read_shards(lopsided))
+  }
+
+  sizes = "--width {width} --height {height} --smooth {smooth} --limit {limit}"
+  border = colors.rgb(200, 50, 150)
+  expect_draws("{p} {q} {r} {sizes} --border '#c83296' {option}", Request {
+    tiling: Tiling(p, q, r),
+    shards: pieces,
+    width,
+    height,
+    smooth,
+    limit,
+    border,
+  })
+}
+
+test "draws the model's poster by default, in each space and each order of the corners"
+    with scenarios {
+  corners = [2, 3, each(5, 6, 7)]
+  (first, step) = (each(0..3), each(1, 2))
+  (p, q, r) = (corners[first], corners[(first + step) % 3], corners[(first + 2 * step) % 3])
+  expect_draws("{p} {q} {r} --width 30", Request {
+    tiling: Tiling(p, q, r),
+    shards: plain_poster.jewels(),
+    width: 30,
+    height: 30,
+  })
 }
 
 test "names the space, and says why" with scenarios {

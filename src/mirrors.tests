@@ -3,6 +3,7 @@ import /test/tiling { Tiling }
 import ./space { Space }
 
 type SmallCorner = Int where 2 <= it <= 12
+type MediumCorner = Int where 2 <= it <= 1000
 type Side = Int where 0 <= it <= 2
 type Weight = Int where 1 <= it <= 100
 type Walk = List<Side> where it.size <= 8
@@ -124,8 +125,12 @@ test "a sliver of a sphere keeps its shape" {
 }
 
 // How far rounding may move a point of the chart as it's folded. On the disk that grows with the
-// square of z, to 1/5,000 at the rim.
-fn tolerance(model: Tiling, place: Vec2<F64>) -> F64 { 1e-9 + 5e-15 * model.lift(place).z.powi(2) }
+// square of z, to 1/5,000 at the rim. On the plane it grows with the cube of the distance, since
+// rounded cosines fit a space that's very slightly curved.
+fn tolerance(model: Tiling, place: Vec2<F64>) -> F64 {
+  if model.curvature == 0.0 { return max(1e-9, 5e-16 * place.length().powi(3)) }
+  1e-9 + 5e-15 * model.lift(place).z.powi(2)
+}
 
 fn Trilinear.error_from(self, distances: Vec3<F64>) -> F64 {
   (vec3(@p, @q, @r) - distances).over(distances.map(d => 1.0 + d)).max_abs_component()
@@ -163,6 +168,46 @@ test "folding agrees with the model out to the rim, for blunt corners and the sh
       }
     }
   }
+}
+
+// Walks two triangles that share a side away from the first one, for up to hundreds of reflections.
+fn expect_neighbors_stay_mirrored(p: Corner, q: Corner, r: Corner, shared: Side, seed: u64) {
+  (mirrors, model) = (Mirrors(Corners { p, q, r }), Tiling(p, q, r))
+  var rng = random.new(seed), steps = 0
+  var here = model.point_inside(0.3), there = model.reflect(here, shared)
+  original = model.distances(here)
+  margin = min(original.x, min(original.y, original.z))
+  for _ in 0..1500 {
+    // Reflecting in a mirror that a point is in front of takes it one triangle further away.
+    side = rng.below(3)
+    if model.distances(here).component(side) < 0.0 { continue }
+    (here, there) = (model.reflect(here, side), model.reflect(there, side))
+    steps += 1
+
+    // The walk ends when rounding could take a point out of its triangle.
+    allowed = max(tolerance(model, here), tolerance(model, there))
+    if allowed > margin { return }
+
+    (one, neighbor) = (mirrors.folded(model.lift(here)), mirrors.folded(model.lift(there)))
+    expect one.reflections == steps and (neighbor.reflections - steps).abs() == 1
+    expect one.point.error_from(original) < allowed
+      and neighbor.point.error_from(original) < allowed
+  }
+}
+
+test "neighbors far out are still mirror images, one reflection apart" (
+  p: MediumCorner,
+  q: MediumCorner,
+  r: MediumCorner,
+  shared: Side,
+  seed: u64,
+) {
+  expect_neighbors_stay_mirrored(p, q, r, shared, seed)
+}
+
+// Generated corners seldom make a sphere or a plane.
+test "so are those of every triangle with blunt corners" {
+  expect_neighbors_stay_mirrored(each(2..=7), each(2..=7), each(2..=7), each(0..3), 1)
 }
 
 test "a sphere's slivers are counted by their longitude around the sharp corner" {

@@ -49,7 +49,8 @@ pub fn Tiling.lift(self, point: Vec2<F64>) -> Vec3<F64> {
   Vec3.of(point.scale(@stretch(point)), if @curvature == 0.0 { 1.0 } else { @stretch(point) - 1.0 })
 }
 
-fn Tiling.distances(self, point: Vec2<F64>) -> Vec3<F64> {
+// A point's signed distances from the sides opposite P, Q and R, which are numbered 0, 1 and 2.
+pub fn Tiling.distances(self, point: Vec2<F64>) -> Vec3<F64> {
   from_far_side = match @far_side {
     :line(through, inward) => (point - through).dot(inward)
     :circle(center, radius) =>
@@ -67,6 +68,22 @@ fn FarSide.reflect(self, point: Vec2<F64>) -> Vec2<F64> {
     :circle(center, radius) =>
       center + (point - center).scale(radius * radius / (point - center).length_squared())
   }
+}
+
+pub fn Tiling.reflect(self, point: Vec2<F64>, side: Int) -> Vec2<F64> {
+  flipped = vec2(point.x, -point.y)
+  match side {
+    0 => @far_side.reflect(point)
+    1 => flipped.rotate(direction(2.0 * @wedge))
+    else => flipped
+  }
+}
+
+// A point of the first triangle, this share of the way across the angle at P.
+pub fn Tiling.point_inside(self, share: F64) -> Vec2<F64> {
+  var point = direction(share * @wedge).scale(0.9)
+  while @distances(point).x <= 0.0 { point = point.scale(0.8) }
+  point.scale(0.7)
 }
 
 // Returns none if more mirrors than the limit lie between the point and the first triangle.
