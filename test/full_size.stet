@@ -1,0 +1,25 @@
+// Compares the posters of the built program, $PROGRAM, with the model's, at the default size.
+import error
+import exec
+import ./plain_poster { Drawing, Request }
+import ./tiling { Tiling }
+
+fn compare(name: Str, command: Command, expected: Drawing) {
+  ran = exec.run(command, timeout: 2m)
+  if ran.output_if_ok() != expected.file { fail error.other("{name} isn't the model's poster") }
+  if not ran.error.contains("\n{expected.over_limit.with_commas()} pixels exceeded") {
+    fail error.other("{name} should count {expected.over_limit} pixels")
+  }
+}
+
+fn main() {
+  program = Env.get("PROGRAM") else fail error.other("PROGRAM isn't set")
+  shards = plain_poster.jewels()
+  for p in [5, 6, 7] {
+    compare("{p} 3 2", "{program} {p} 3 2", Request { tiling: Tiling(p, 3, 2), shards }.draw())
+  }
+
+  limited = Request { tiling: Tiling(7, 3, 2), shards, limit: 12 }.draw()
+  compare("README.md's example", "{program} 7 3 2 --limit 12", limited)
+  if limited.over_limit != 318_370 { fail error.other("README.md's example has the wrong count") }
+}
