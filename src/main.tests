@@ -177,6 +177,14 @@ test "refuses options that are out of range" with scenarios {
   })
 }
 
+test "a corner can be as large as 2^63 - 1, and no larger" with scenarios {
+  with_tool(() => {
+    expect run_command("2 2 9223372036854775807 --width 1 -o a")
+      == report("sphere, since 1/2 + 1/2 + 1/9223372036854775807 > 1", "1 pixel")
+    expect run_command("2 2 9223372036854775808") == refusal("R is out of range")
+  })
+}
+
 test "refuses numbers that make no triangle" with scenarios {
   with_tool(() => {
     expect run_command("1 3 3") == refusal("P: has to be at least 2")

@@ -124,6 +124,15 @@ test "the globe of 2 2 2 is eight octants in alternate colors" (column: SmallSid
   expect poster.sample(spot) == :painted(expected)
 }
 
+test "a globe's border color isn't shaded, around it or over the limit" (limit: SmallLimit) {
+  // Black can't be shaded, so any other green than the border's would be a shaded border.
+  black = shards.parse("black: 1,0,0 0,1,0 0,0,1")
+  globe = checkerboard(Corners { p: 5, q: 3, r: 2 }, 20, 16, limit)
+  picture = Poster { ..globe, pattern: :glass(black) }.picture()
+  expect picture.pixels[0] == green
+  expect picture.pixels.all(color => color == green or color == colors.rgb(0, 0, 0))
+}
+
 test "the sharpest corner looks like any other very sharp one" {
   sharpest = checkerboard(Corners { p: 3, q: 2, r: Int.max_value() }, 40, 40).picture()
   expect sharpest == checkerboard(Corners { p: 3, q: 2, r: 1_000_000 }, 40, 40).picture()

@@ -36,6 +36,24 @@ test "a shard can have a notch" {
   expect seen(arrowhead, 1.0, 3.0, 3.0) == paint.ivory
 }
 
+test "what an outline encloses twice is bare" {
+  star = "red: 8,1,1 1,4,2 4,1,4 4,4,1 1,2,4"
+  expect seen(star, 4.0, 1.0, 1.0) == red
+  expect seen(star, 5.0, 4.0, 4.0) == paint.ivory
+}
+
+test "every built-in shard can be seen, and they leave nothing bare" {
+  jewels = built_in()
+  var visible = Set<u32>()
+  for p in 1..30 {
+    for q in 1..30 - p {
+      visible.add(color_at(jewels, Trilinear { p: F64(p), q: F64(q), r: F64(30 - p - q) }).rgba)
+    }
+  }
+
+  expect visible.size == jewels.size and visible == Set.of(jewels.map(shard => shard.color.rgba))
+}
+
 test "later shards lie on top" {
   text = "red: 1,0,0 0,1,0 0,0,1\nlime: 1,0,0 1,1,0 1,0,1"
   expect seen(text, 5.0, 1.0, 1.0) == lime

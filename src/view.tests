@@ -34,6 +34,15 @@ test "the globe leans corner P up and to the left" {
   expect lean(vec3(-0.14, 0.547, 0.825)).z.is_near(1.0, 1e-3)
 }
 
+test "the disk ends 1/200,000 of its radius short of the rim, and the globe doesn't" {
+  (width, height) = each((3_000_000, 2_000_000), (2_000_000, 3_000_000))
+  (space, radius) = each((Space.disk, 960_000.0 - 4.8), (Space.sphere, 960_000.0))
+  outward = each(vec2(1.0, 0.0), vec2(0.0, -1.0), vec2(-0.6, 0.8))
+  (view, center) = (View { space, width, height }, vec2(F64(width), F64(height)).scale(0.5))
+  expect view.point_at(center + outward.scale(radius - 0.001)) is not none
+  expect view.point_at(center + outward.scale(radius + 0.001)) is none
+}
+
 test "even the last points before the rim fold back" {
   corners = each(Corners { p: 7, q: 3, r: 2 }, Corners { p: 4, q: 4, r: 4 })
   mirrors = Mirrors(corners)
