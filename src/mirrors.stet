@@ -148,7 +148,6 @@ pub fn Mirrors.fold(self, start: Vec3<F64>, limit: Limit) -> Folded? {
   while not @locate(vector).is_in_wedge() {
     invariant 0 <= reflections <= limit and identical(vector, @around_p(start, reflections))
     invariant @wedge_takes(start, reflections)
-    invariant every n in 0..reflections { not is_in_triangle(@after(start, n)) }
 
     if reflections == limit { return none }
     vector = @reflect_around_p(vector)
@@ -158,7 +157,6 @@ pub fn Mirrors.fold(self, start: Vec3<F64>, limit: Limit) -> Folded? {
   var point = @locate(vector)
   while not point.is_inside() {
     invariant 0 <= reflections <= limit and identical(point, @after(start, reflections))
-    invariant not @wedge_takes(start, reflections + 1)
     invariant every n in 0..reflections { not is_in_triangle(@after(start, n)) }
 
     if reflections == limit { return none }

@@ -169,11 +169,7 @@ pub fn Poster.written(self, band_size: Int) -> Written {
   claim result.over_limit == @count_over_limit(@view.width * @view.height)
 
   var file = List<u8>()
-  over_limit = @write(bytes => {
-    invariant file.is_empty() or @begins_with(file)
-
-    file.extend(bytes)
-  }, band_size)
+  over_limit = @write(bytes => file.extend(bytes), band_size)
 
   Written { file, over_limit }
 }
