@@ -12,14 +12,17 @@ fn compare(name: Str, command: Command, expected: Drawing) {
   }
 }
 
+fn by_default(p: Int) -> Request {
+  Request { tiling: Tiling(p, 3, 2), shards: plain_poster.jewels() }
+}
+
 fn main() {
   program = Env.get("PROGRAM") else fail error.other("PROGRAM isn't set")
-  shards = plain_poster.jewels()
   for p in [5, 6, 7] {
-    compare("{p} 3 2", "{program} {p} 3 2", Request { tiling: Tiling(p, 3, 2), shards }.draw())
+    compare("{p} 3 2", "{program} {p} 3 2", by_default(p).draw())
   }
 
-  limited = Request { tiling: Tiling(7, 3, 2), shards, limit: 12 }.draw()
+  limited = Request { ..by_default(7), limit: 12 }.draw()
   compare("README.md's example", "{program} 7 3 2 --limit 12", limited)
   if limited.over_limit != 318_370 { fail error.other("README.md's example has the wrong count") }
 }
