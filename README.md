@@ -26,6 +26,7 @@ on standard error:
     318,370 pixels exceeded the limit of 12 reflections
 
 It exits with 2 if an argument or the shards are wrong, and with 3 if the poster can't be written.
+A pipe that's closed early ends it quietly, with 141.
 
 ## Your own shards
 
@@ -45,19 +46,36 @@ center of the inscribed circle. The built-in shards are in [shards/jewels.txt](s
 
 ## What's proved, and what's tested
 
-Proved:
-- The choice of sphere, plane or disk is exact, for any three corners.
-- Folding a point always ends. It gives a point in the triangle, reached by no more reflections than
-  the limit, and gives up only if that many leave the point outside.
-- One more reflection turns a checkerboard's color into its negative.
-- A pixel is over the limit exactly when one of its samples is. Such a pixel is encoded as the
-  border color, and the count is the number of such pixels in the whole poster.
+Proved, with where each proof stops:
+- **The space.** The choice of sphere, plane or disk is exact, for any three corners, and the poster
+  gets that space's view.
+- **The options.** The poster gets the corners in the order given, and the size, smoothing, limit,
+  border and choice of checkerboard that were asked for. Reading the command line and the shards is
+  only tested.
+- **Folding.** It always ends, and stops as soon as the point is in the triangle. It takes no more
+  reflections than the limit, and gives up only if that many leave the point outside. Any limit
+  that's enough gives the same answer. That each step is a true reflection is only tested.
+- **A sample's color.** It's the shards' color where the sample folds to, or in a checkerboard the
+  color for its number of reflections, or outside a globe or a disk the border color. A sample is
+  over the limit exactly when its fold gives up. Finding the point of the space that a sample shows,
+  and the shard that lies at a point, is only tested.
+- **The checkerboard.** Two samples whose folds differ by one reflection have colors that are each
+  other's negative. That triangles sharing a side do differ by one is only tested.
+- **The limit.** A pixel is over the limit exactly when one of its samples is. Placing the samples,
+  and shading and averaging them, is only tested.
+- **The bytes and the count.** The poster's bytes are a header and then every pixel, once and in
+  order, with the border color for each one over the limit. The count that goes to the report is the
+  number of those. The words of the header and the report, and passing the bytes on to the file or
+  standard output, are only tested.
+- **Saving.** The program saves no file but `--out`, and only after finding that it isn't the file
+  of shards. It uses the library's all-or-nothing save, and never hides a failed write from it. That
+  the save survives a kill, a power cut or a failing disk is tested in simulation.
 
-Only tested:
-- The geometry, which is in floating point: that the mirrors have the right angles, that each copy
-  is a true mirror image, and that triangles sharing a side are one reflection apart, and so have
-  opposite colors. The tests compare it with a separate model in all three spaces.
-- The views, the shards, smoothing and shading.
-- The code that joins the proved parts: handing each sample's fold to the checkerboard and the
-  limit, and putting the file and the report together.
-- That a failed run leaves the `--out` file as it was, and that `--out` can't replace the shards.
+The geometry is in floating point, and is tested against models that share no code with it:
+- Folding is compared with [test/tiling.stet](test/tiling.stet) for corners from 2 to 2^63 - 1, out
+  to the disk's rim, and up to the default limit of 1,000 reflections. A globe's thinnest slivers
+  are checked by their longitude, up to 20,000. [NOTES.md](NOTES.md) says what rounding does beyond.
+- For corners up to 1,000, pairs of neighbors are walked up to hundreds of reflections away, and
+  have to stay mirror images that are one reflection apart.
+- Whole posters and their counts have to match [test/plain_poster.stet](test/plain_poster.stet) byte
+  for byte: small ones with generated options, and the default one of each space at full size.
