@@ -145,3 +145,14 @@ test "triangles too thin to reach are counted, and not drawn wrongly" {
   picture = checkerboard(Corners { p, q, r }, 4, 4).picture()
   expect picture == Picture { pixels: List.filled(16, green), over_limit: 12 }
 }
+
+test "a globe's slivers alternate all the way around a corner Q of a million" {
+  poster = checkerboard(Corners { p: 2, q: 1_000_000, r: 2 }, 20, 20, limit: 1_000_001)
+  for column in 1..20 {
+    spot = vec2(F64(column), 10.0)
+    point = poster.view.point_at(spot) else panic("outside the globe")
+    sliver = (point.y.atan2(point.z) * 1e6 / pi).floor().to_int() else panic("not a number")
+    needed = sliver.abs() + if point.x < 0.0 { 1 } else { 0 }
+    expect poster.sample(spot) == :painted([paint.gold, paint.blue][needed % 2])
+  }
+}
