@@ -4,6 +4,7 @@ import ./space { Space }
 
 type SmallCorner = Int where 2 <= it <= 12
 type MediumCorner = Int where 2 <= it <= 1000
+type Degrees = Int where 0 <= it < 360
 type Side = Int where 0 <= it <= 2
 type Weight = Int where 1 <= it <= 100
 type Walk = List<Side> where it.size <= 8
@@ -36,7 +37,7 @@ fn far_corner(k: F64, near: F64, far: F64, opposite: F64, direction: F64) -> Vec
   vec3(radius * direction.cos(), radius * direction.sin(), z)
 }
 
-fn Model.mix(self, weights: [Weight; 3]) -> Vec3<F64> {
+fn Model.mix(self, weights: [Int]) -> Vec3<F64> {
   var sum = vec3(0.0, 0.0, 0.0)
   for i, corner in @corners { sum = sum + corner.scale(F64(weights[i])) }
   sum.scale(1.0 / (@curvature * sum.xy().length_squared() + sum.z * sum.z).sqrt())
@@ -125,10 +126,9 @@ test "a sliver of a sphere keeps its shape" {
 }
 
 // How far rounding may move a point of the chart as it's folded. On the disk that grows with the
-// square of z, to 1/5,000 at the rim. On the plane it grows with the cube of the distance, since
-// rounded cosines fit a space that's very slightly curved.
+// square of z, and on the plane with the square of the distance.
 fn tolerance(model: Tiling, place: Vec2<F64>) -> F64 {
-  if model.curvature == 0.0 { return max(1e-9, 5e-16 * place.length().powi(3)) }
+  if model.curvature == 0.0 { return max(1e-9, 5e-16 * place.length_squared()) }
   1e-9 + 5e-15 * model.lift(place).z.powi(2)
 }
 
@@ -168,6 +168,16 @@ test "folding agrees with the model out to the rim, for blunt corners and the sh
       }
     }
   }
+}
+
+test "folding agrees with the model far across a flat field, in any direction" (degrees: Degrees) {
+  (p, q, r) = each((3, 3, 3), (4, 4, 2), (2, 4, 4), (6, 3, 2), (2, 6, 3), (3, 2, 6))
+  (mirrors, model) = (Mirrors(Corners { p, q, r }), Tiling(p, q, r))
+  place = tiling.direction((F64(degrees) + 0.3).to_radians()).scale(30_000.0)
+  folded = mirrors.fold(model.lift(place), 100_000) else panic("the point exceeded the limit")
+  landing = model.land(place, 100_000) else panic("the model exceeded the limit")
+  expect folded.reflections == landing.mirrors_crossed
+  expect folded.point.error_from(landing.distances) < tolerance(model, place)
 }
 
 // Walks two triangles that share a side away from the first one, for up to hundreds of reflections.
@@ -211,8 +221,9 @@ test "so are those of every triangle with blunt corners" {
 }
 
 test "a sphere's slivers are counted by their longitude around the sharp corner" {
-  n = each(20_001, 1_000_000, 1_000_000_000, Int.max_value())
-  (sliver, height) = (each(-20_000, -999, -2, -1, 0, 1, 2, 999, 20_000), each(0.6, -0.6))
+  n = each(20_001, 1_000_000, 10_000_000, 1_000_000_000, Int.max_value())
+  away = each([0, 1, 2, 999, 20_000, 300_000, 999_999, 5_000_000].filter(count => count < n))
+  (sliver, height) = (each(away, -away), each(0.6, -0.6))
   Vec2 { x, y } = tiling.direction((F64(sliver) + 0.3) * pi / F64(n)).scale(0.8)
   (corners, point) = each(
     (Corners { p: n, q: 2, r: 2 }, vec3(x, y, height)),
@@ -220,7 +231,7 @@ test "a sphere's slivers are counted by their longitude around the sharp corner"
     (Corners { p: 2, q: 2, r: n }, vec3(y, height, x)),
   )
   needed = sliver.abs() + if height < 0.0 { 1 } else { 0 }
-  expect Mirrors(corners).fold(point, 30_000)?.reflections == needed
+  expect Mirrors(corners).fold(point, 6_000_000)?.reflections == needed
 }
 
 // Rounding once pushed these off the disk, and they took thousands of reflections too many. The
@@ -238,6 +249,22 @@ test "a point on a mirror doesn't get stuck there" {
     for step in 0..100 {
       place = tiling.direction(F64(mirror) * pi / F64(p)).scale(F64(step) / 100.0)
       expect mirrors.fold(model.lift(place), 2 * p + 50) is not none
+    }
+  }
+}
+
+test "nor does one on any side or corner of the triangle, or of a copy" {
+  sizes = [2, 3, 4, 5, 6, 7, 13]
+  corners = Corners { p: each(sizes), q: each(sizes), r: each(sizes) }
+  (mirrors, model) = (Mirrors(corners), Model(corners))
+  var rng = random.new(1)
+  for n in 0..100 {
+    for weights in [[0, n, 100 - n], [100 - n, 0, n], [n, 100 - n, 0]] {
+      var point = model.mix(weights)
+      for _ in 0..5 {
+        expect mirrors.fold(point, 30) is not none
+        point = model.reflect(point, rng.below(3))
+      }
     }
   }
 }
