@@ -6,11 +6,10 @@
   wedges, an odd n could be neither mirrored nor colored as a checkerboard.
 - **Does a checkerboard show the shards?** It doesn't. It has two plain colors, each the other's
   negative, and asking for shards as well is refused.
-- **How far out do the copies have to be exact?** Rules 2, 3 and 5 rest on floats. A sample at the
-  disk's very rim can land 1/5,000 of the space's unit from its true place. Across a flat field, or
-  around a very sharp Q or R, the error grows with the cube of the reflections: about 1/5,000 of a
-  triangle after 20,000, and a whole one after 300,000. So with a `--limit` that high, a color or
-  the count can be wrong. Such limits aren't refused, and mending it would take wider arithmetic.
+- **How fine do the copies have to be exact?** Rules 2, 3 and 5 rest on floats. Where triangles are
+  narrower than about 1/100,000,000 of the picture, rounding can put a sample in the wrong one, so a
+  color or the count can be wrong. Beside a very sharp corner, that takes about 90,000 reflections
+  on a disk, and 100 million on a globe. Such limits aren't refused.
 
 ## Rules that must always hold
 1. My three numbers get the space that they really fit, however large they are: a sphere if
