@@ -112,6 +112,14 @@ test "pixels over the limit get the border color, and are counted" with scenario
   })
 }
 
+// Two of these pixels have their middles just inside the rim.
+test "so are those at the disk's very rim" with scenarios {
+  with_tool(() => {
+    expect run_command("7 3 2 --width 25 --smooth 1 --limit 12 -o a")
+      == report("hyperbolic disk, since 1/7 + 1/3 + 1/2 < 1", "181 pixels", "12 reflections")
+  })
+}
+
 test "draws the shards in a file" with scenarios {
   with_tool(() => {
     expect run_command("6 3 2 --width 2 --shards whole.txt").stdout
