@@ -170,6 +170,16 @@ test "folding agrees with the model out to the rim, for blunt corners and the sh
   }
 }
 
+test "folding agrees with the model a billionth from the rim, in any direction" (degrees: Degrees) {
+  (p, q, r) = each((7, 3, 2), (2, 3, 7), (4, 4, 4), (3, 40, 5), (12, 12, 12))
+  (mirrors, model) = (Mirrors(Corners { p, q, r }), Tiling(p, q, r))
+  place = tiling.direction((F64(degrees) + 0.3).to_radians()).scale(1.0 - each(1e-7, 1e-9))
+  folded = mirrors.folded(model.lift(place))
+  landing = model.land(place, 1000) else panic("the model exceeded the limit")
+  expect folded.reflections == landing.mirrors_crossed
+  expect folded.point.error_from(landing.distances) < 1e-4
+}
+
 test "folding agrees with the model far across a flat field, in any direction" (degrees: Degrees) {
   (p, q, r) = each((3, 3, 3), (4, 4, 2), (2, 4, 4), (6, 3, 2), (2, 6, 3), (3, 2, 6))
   (mirrors, model) = (Mirrors(Corners { p, q, r }), Tiling(p, q, r))

@@ -67,6 +67,22 @@ test "the count is of the pixels that the limit turned to the border color" (
   expect whole.over_limit == 0 and limited.over_limit == changed
 }
 
+test "every spot up to the rim is drawn or counted, and none beyond it" {
+  (p, q, r) = each((5, 3, 2), (7, 3, 2), (2, 3, 7), (4, 4, 4), (100, 3, 2), (3, 40, 5))
+  corners = Corners { p, q, r }
+  (whole, limited) = (checkerboard(corners, 100, 100, 2000), checkerboard(corners, 100, 100, 0))
+  center = vec2(50.0 - 1.3e-5, 50.0 + 0.7e-5)  // This undoes the view's nudge.
+  angle = F64(each(0..360)).to_radians()
+  to_rim = vec2(angle.cos(), angle.sin()).scale(48.0)
+  for digits in 2..=15 {
+    gap = F64(0.1).powi(digits)
+    (inside, outside) = (center + to_rim.scale(1.0 - gap), center + to_rim.scale(1.0 + gap))
+    expect whole.sample(inside) is :painted(color) and color != green
+    expect limited.sample(inside) == :over_limit
+    expect limited.sample(outside) == :painted(green)
+  }
+}
+
 test "the colors alternate through 2P wedges around the disk's center" {
   p = each(4, 5, 7, 12)
   poster = checkerboard(Corners { p, q: 5, r: 3 }, 200, 200)

@@ -86,7 +86,7 @@ fn Request.light_at(self, page: Vec2<F64>) -> Vec3<F64>? {
   if @tiling.curvature == 0.0 {
     place = page.scale(F64(196).sqrt() / 2.0)
   } else if @tiling.curvature < 0.0 {
-    if place.length() > 1.0 - 1.0 / 200_000.0 { return light_of(@border) }
+    if place.length() >= 1.0 { return light_of(@border) }
   } else {
     if place.length() > 1.0 { return light_of(@border) }
     seen = Vec3.of(place, (1.0 - place.length_squared()).sqrt())
