@@ -8,8 +8,10 @@
   negative, and asking for shards as well is refused.
 - **How fine do the copies have to be exact?** Rules 2, 3 and 5 rest on floats. Where triangles are
   narrower than about 1/100,000,000 of the picture, rounding can put a sample in the wrong one, so a
-  color or the count can be wrong. Beside a very sharp corner, that takes about 90,000 reflections
-  on a disk, and 100 million on a globe. Such limits aren't refused.
+  color or the count can be wrong. That happens as close as that to a disk's rim, or beside a very
+  sharp corner, after about 90,000 reflections on a disk and 100 million on a globe. Such samples
+  are drawn like any other. The alternatives are wider arithmetic, which is slower, or giving them
+  the border color and counting them.
 
 ## Rules that must always hold
 1. My three numbers get the space that they really fit, however large they are: a sphere if
@@ -29,7 +31,6 @@
 - A globe is tilted and shaded, in a checkerboard too. The border color is never shaded.
 - A globe or a disk spans 96% of the shorter side. A flat field fills the picture, with 196
   triangles' worth of area in a square one.
-- The disk's outermost 1/200,000 of its radius is drawn as outside it, since floats can't fold it.
 - Where no shard lies, the triangle is ivory. An empty file of shards is allowed.
 - Colors can't be transparent, and a shard's points can't be outside the triangle. Where an outline
   crosses itself, what it encloses twice is left bare.

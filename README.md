@@ -72,10 +72,11 @@ Proved, with where each proof stops:
   the save survives a kill, a power cut or a failing disk is tested in simulation.
 
 The geometry is in floating point, and is tested against models that share no code with it:
-- Folding is compared with [test/tiling.stet](test/tiling.stet) for corners from 2 to 2^63 - 1, out
-  to the disk's rim, and up to the default limit of 1,000 reflections, or 40,000 on a flat field. A
-  globe's thinnest slivers are checked by their longitude, up to 5,000,000. [NOTES.md](NOTES.md)
-  says what rounding does beyond.
+- Folding is compared with [test/tiling.stet](test/tiling.stet) for corners from 2 to 2^63 - 1, up
+  to the default limit of 1,000 reflections, and to within 1/200,000 of the disk's rim. A few disks
+  are compared to within a billionth, and flat fields up to 40,000 reflections. A globe's thinnest
+  slivers are checked by their longitude, up to 5,000,000. [NOTES.md](NOTES.md) says what rounding
+  does beyond.
 - For corners up to 1,000, pairs of neighbors are walked up to hundreds of reflections away, and
   have to stay mirror images that are one reflection apart.
 - Whole posters and their counts have to match [test/plain_poster.stet](test/plain_poster.stet) byte

@@ -12,11 +12,6 @@ const fill = 0.96
 // How far it is from a flat field's center to its nearer edges, where a triangle's area is 1.
 const field_radius = 7.0
 
-// The disk ends where 1 - radius² falls to this, which is within a pixel of the true rim in a
-// picture 400,000 pixels wide. Much closer, rounding could leave a point outside the hyperbolic
-// plane, and no number of reflections would bring it back.
-const rim_gap = 1e-5
-
 // The globe leans, so that corner P is above its center and a little to the left. In radians.
 const tilt = 0.6
 const roll = 0.25
@@ -70,5 +65,5 @@ fn lean(seen: Vec3<F64>) -> Vec3<F64> {
 // Poincaré's disk, in which angles are true and straight lines are arcs of circles.
 fn on_hyperboloid(place: Vec2<F64>) -> Vec3<F64>? {
   gap = 1.0 - place.length_squared()
-  if gap < rim_gap { none } else { Vec3.of(place.scale(2.0 / gap), 2.0 / gap - 1.0) }
+  if gap <= 0.0 { none } else { Vec3.of(place.scale(2.0 / gap), 2.0 / gap - 1.0) }
 }

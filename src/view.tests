@@ -34,9 +34,9 @@ test "the globe leans corner P up and to the left" {
   expect lean(vec3(-0.14, 0.547, 0.825)).z.is_near(1.0, 1e-3)
 }
 
-test "the disk ends 1/200,000 of its radius short of the rim, and the globe doesn't" {
+test "a disk or a globe spans 96% of the shorter side" {
   (width, height) = each((3_000_000, 2_000_000), (2_000_000, 3_000_000))
-  (space, radius) = each((Space.disk, 960_000.0 - 4.8), (Space.sphere, 960_000.0))
+  (space, radius) = (each(Space.disk, Space.sphere), 960_000.0)
   outward = each(vec2(1.0, 0.0), vec2(0.0, -1.0), vec2(-0.6, 0.8))
   (view, center) = (View { space, width, height }, vec2(F64(width), F64(height)).scale(0.5))
   expect view.point_at(center + outward.scale(radius - 0.001)) is not none
@@ -45,12 +45,13 @@ test "the disk ends 1/200,000 of its radius short of the rim, and the globe does
 
 test "even the last points before the rim fold back" {
   corners = each(Corners { p: 7, q: 3, r: 2 }, Corners { p: 4, q: 4, r: 4 })
+  (gap, limit) = each((1e-5, 100), (1e-15, 300))
   mirrors = Mirrors(corners)
   for degrees in 0..360 {
     angle = (F64(degrees) + 0.3).to_radians()
-    place = vec2(angle.cos(), angle.sin()).scale((1.0 - rim_gap * 1.001).sqrt())
+    place = vec2(angle.cos(), angle.sin()).scale((1.0 - gap).sqrt())
     point = on_hyperboloid(place) else panic("outside the disk")
-    expect mirrors.fold(point, 100) is not none
+    expect mirrors.fold(point, limit) is not none
   }
 }
 
