@@ -1,14 +1,15 @@
 // These tests run the real main on a simulated machine.
 import codec
 import colors
+import random
 import server/scenarios {
-  CommandResult, check_all_or_nothing, read_file, read_file_bytes, run_command,
+  CommandResult, check_all_or_nothing, read_file, read_file_bytes, run_command, write_file,
 }
 import /test/plain_poster { Request }
 import /test/tiling { Tiling }
 
 type SmallSide = Int where 1 <= it <= 24
-type SmallSmooth = Int where 1 <= it <= 4
+type SmallSmooth = Int where 1 <= it <= 8
 type SmallLimit = Int where 0 <= it <= 60
 type Filling = checkerboard | built_in | from_file
 
@@ -91,6 +92,22 @@ test "draws the model's poster by default, in each space and each order of the c
     shards: plain_poster.jewels(),
     width: 30,
     height: 30,
+  })
+}
+
+test "draws the model's poster from a long file of many-sided shards" (seed: u64) with scenarios {
+  var rng = random.new(seed), text = ""
+  for sides in reverse 3..40 {
+    points = List.filled_by(sides, _ => "{rng.float()},{rng.float()},{rng.float()}")
+    text.add("rgb({rng.below(256)} {rng.below(256)} 0): {points.join(" ")}\n")
+  }
+
+  pieces = plain_poster.read_shards(text)
+  expected = Request { tiling: Tiling(5, 4, 3), shards: pieces, width: 16, height: 16 }.draw()
+  with_tool(() => {
+    write_file("long.txt", text)
+    expect run_command("5 4 3 --width 16 --shards long.txt -o a").exit_code == 0
+    expect read_file_bytes("a") == expected.file
   })
 }
 

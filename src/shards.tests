@@ -79,7 +79,9 @@ test "says which line is wrong, and why" {
     ("red: 1,0,0,0 0,1,0 0,0,1", Problem.bad_point),
     ("red: nan,0,0 0,1,0 0,0,1", Problem.bad_point),
     ("red: 1e999,0,0 0,1,0 0,0,1", Problem.bad_point),
+    ("red: -1,2,0 0,1,0 0,0,1", Problem.outside),
     ("red: 2,-1,0 0,1,0 0,0,1", Problem.outside),
+    ("red: 1,0,0 0,1,0 0,2,-1", Problem.outside),
     ("red: 0,0,0 0,1,0 0,0,1", Problem.outside),
     ("red: 1,0,0 0,1,0", Problem.too_few_points),
   )
