@@ -12,6 +12,9 @@
   sharp corner, after about 90,000 reflections on a disk and 100 million on a globe. Such samples
   are drawn like any other. The alternatives are wider arithmetic, which is slower, or giving them
   the border color and counting them.
+- **Should Ctrl-C clean up?** A run that a signal stops leaves `--out` as it was, and the part that
+  it drew in a hidden file beside it, until the next save to that name. Removing that at once would
+  mean catching the signal, and stopping only between bands of pixels.
 
 ## Rules that must always hold
 1. My three numbers get the space that they really fit, however large they are: a sphere if

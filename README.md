@@ -26,7 +26,7 @@ on standard error:
     318,370 pixels exceeded the limit of 12 reflections
 
 It exits with 2 if an argument or the shards are wrong, and with 3 if the poster can't be written.
-A pipe that's closed early ends it quietly, with 141.
+If standard output is a pipe that's closed early, it ends quietly, with 141.
 
 ## Your own shards
 
@@ -42,7 +42,8 @@ Later shards lie on top, and `//` starts a comment.
 
 Points are trilinear coordinates: how far the point is from the sides opposite P, Q and R, in
 proportion. So `1,0,0` is corner P, `1,1,0` is where R's bisector meets side PQ, and `1,1,1` is the
-center of the inscribed circle. The built-in shards are in [shards/jewels.txt](shards/jewels.txt).
+center of the inscribed circle. On a globe they're the sines of those distances, and on a disk the
+hyperbolic sines. The built-in shards are in [shards/jewels.txt](shards/jewels.txt).
 
 ## What's proved, and what's tested
 
@@ -54,13 +55,15 @@ Proved, with where each proof stops:
   only tested.
 - **Folding.** It always ends, and stops as soon as the point is in the triangle. It takes no more
   reflections than the limit, and gives up only if that many leave the point outside. Any limit
-  that's enough gives the same answer. That each step is a true reflection is only tested.
+  that's enough gives the same answer. That the mirrors stand at the angles asked for, and that each
+  step is a true reflection, is only tested.
 - **A sample's color.** It's the shards' color where the sample folds to, or in a checkerboard the
   color for its number of reflections, or outside a globe or a disk the border color. A sample is
   over the limit exactly when its fold gives up. Finding the point of the space that a sample shows,
   and the shard that lies at a point, is only tested.
 - **The checkerboard.** Two samples whose folds differ by one reflection have colors that are each
-  other's negative. That triangles sharing a side do differ by one is only tested.
+  other's negative, before a globe is shaded. That triangles sharing a side do differ by one is only
+  tested.
 - **The limit.** A pixel is over the limit exactly when one of its samples is. Placing the samples,
   and shading and averaging them, is only tested.
 - **The bytes and the count.** The poster's bytes are a header and then every pixel, once and in
@@ -68,8 +71,9 @@ Proved, with where each proof stops:
   number of those. The words of the header and the report, and passing the bytes on to the file or
   standard output, are only tested.
 - **Saving.** The program saves no file but `--out`, and only after finding that it isn't the file
-  of shards. It uses the library's all-or-nothing save, and never hides a failed write from it. That
-  the save survives a kill, a power cut or a failing disk is tested in simulation.
+  of shards. It uses the library's all-or-nothing save, and lets it finish only once the whole
+  poster has been drawn. That a failed write is reported, and that the save survives a kill, a power
+  cut or a failing disk, is only tested.
 
 The geometry is in floating point, and is tested against models that share no code with it:
 - Folding is compared with [test/tiling.stet](test/tiling.stet) for corners from 2 to 2^63 - 1, up
