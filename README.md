@@ -26,7 +26,8 @@ on standard error:
     318,370 pixels exceeded the limit of 12 reflections
 
 It exits with 2 if an argument or the shards are wrong, and with 3 if the poster can't be written.
-If standard output is a pipe that's closed early, it ends quietly, with 141.
+If standard output is a pipe that's closed early, it ends quietly, with 141. Ctrl-C leaves `--out` as
+it was, but may leave a hidden partial file beside it, until the next save to that name.
 
 ## Your own shards
 
@@ -44,6 +45,13 @@ Points are trilinear coordinates: how far the point is from the sides opposite P
 proportion. So `1,0,0` is corner P, `1,1,0` is where R's bisector meets side PQ, and `1,1,1` is the
 center of the inscribed circle. On a globe they're the sines of those distances, and on a disk the
 hyperbolic sines. The built-in shards are in [shards/jewels.txt](shards/jewels.txt).
+
+## How fine it can draw
+
+Where triangles are narrower than about 1/100,000,000 of the picture, rounding can put a sample in
+the wrong one, so a color or the count can be wrong. That happens as close as that to a disk's rim,
+or beside a very sharp corner, after about 90,000 reflections on a disk and 100 million on a globe.
+Such triangles are drawn like any other, with no warning.
 
 ## What's proved, and what's tested
 
@@ -79,8 +87,7 @@ The geometry is in floating point, and is tested against models that share no co
 - Folding is compared with [test/tiling.stet](test/tiling.stet) for corners from 2 to 2^63 - 1, up
   to the default limit of 1,000 reflections, and to within 1/200,000 of the disk's rim. A few disks
   are compared to within a billionth, and flat fields up to 40,000 reflections. A globe's thinnest
-  slivers are checked by their longitude, up to 5,000,000. [NOTES.md](NOTES.md) says what rounding
-  does beyond.
+  slivers are checked by their longitude, up to 5,000,000.
 - For corners up to 1,000, pairs of neighbors are walked up to hundreds of reflections away, and
   have to stay mirror images that are one reflection apart.
 - Whole posters and their counts have to match [test/plain_poster.stet](test/plain_poster.stet) byte
