@@ -4,7 +4,7 @@ import io
 import system
 import ./mirrors { Limit, Mirrors }
 import ./paint { Paint }
-import ./poster { Pattern, Poster }
+import ./poster { Lines, Pattern, Poster }
 import ./shards
 import ./space { Corner, Corners }
 import ./view { Side, View }
@@ -12,6 +12,10 @@ import ./view { Side, View }
 // Only `run` changes a file, and only by a call that saves all or nothing.
 claim never uses files except [files.read, io.save_or_print]
 claim never uses files except [files.read, run]
+
+type MirrorWidth = F64 where 0.0 < it < 1.0, "has to be above 0 and below 1"
+
+const default_mirror_width = 0.06
 
 // Draws the kaleidoscope of a mirrored triangle whose angles are 180/P, 180/Q and 180/R degrees.
 data Options {
@@ -26,12 +30,22 @@ data Options {
   smooth: Side = 3,     // average N by N samples in each pixel
   limit: Limit = 1000,  // the most reflections that a pixel may take
   border: Paint?,       // the color around the picture, and of pixels that exceed the limit
+  mirrors: Paint?,      // draw the sides of every triangle in this color
+  // how far those lines reach from a side, as a share of the inradius (0.06 by default)
+  mirror_width: MirrorWidth?,
 }
   where width.checked_mul(height else width) is not none, "that's too many pixels to count",
-    not checkerboard or shards is none, "a checkerboard has no shards"
+    not checkerboard or shards is none, "a checkerboard has no shards",
+    mirror_width is none or mirrors is not none, "--mirror-width needs --mirrors"
 
 Options is cli.Cli {
-  p as "P", q as "Q", r as "R", out as "-o --out FILE", border as "--border COLOR"
+  p as "P",
+  q as "Q",
+  r as "R",
+  out as "-o --out FILE",
+  border as "--border COLOR",
+  mirrors as "--mirrors COLOR",
+  mirror_width as "--mirror-width W"
 }
 
 fn Options.corners(self) -> Corners { Corners { p: @p, q: @q, r: @r } }
@@ -63,6 +77,12 @@ fn Options.pattern(self) -> Pattern {
   pattern
 }
 
+fn Options.lines(self) -> Lines? {
+  color = try @mirrors
+  reach = mirrors.share_of_inradius(@corners(), @mirror_width else default_mirror_width)
+  Lines { color, reach }
+}
+
 fn Options.poster(self) -> Poster {
   // The corners stay in the order given, and the view is of the space that they fit.
   claim if succeeds {
@@ -79,12 +99,22 @@ fn Options.poster(self) -> Poster {
       and (result.pattern is :checkerboard) == @checkerboard
   }
 
+  // The lines are as wide as was asked, whatever the view.
+  claim if succeeds {
+    asked = Corners { p: @p, q: @q, r: @r }
+    result.lines?.color == @mirrors
+      and if result.lines is some(lines) {
+        identical(lines.reach, mirrors.share_of_inradius(asked, @mirror_width else 0.06))
+      }
+  }
+
   claim if @shards is none { succeeds }
 
   Poster {
     view: View { space: @corners().space(), width: @width, height: @height else @width },
     mirrors: Mirrors(@corners()),
     pattern: @pattern(),
+    lines: @lines(),
     limit: @limit,
     border: @border else paint.charcoal,
     smooth: @smooth,

@@ -11,6 +11,7 @@ import /test/tiling { Tiling }
 type SmallSide = Int where 1 <= it <= 24
 type SmallSmooth = Int where 1 <= it <= 8
 type SmallLimit = Int where 0 <= it <= 60
+type Percent = Int where 1 <= it <= 99
 type Filling = checkerboard | built_in | from_file
 
 const whole_triangle = "#585960: 1,0,0 0,1,0 0,0,1\n"
@@ -93,6 +94,28 @@ test "draws the model's poster by default, in each space and each order of the c
     width: 30,
     height: 30,
   })
+}
+
+test "draws the model's lines, over shards or a checkerboard" (
+  percent: Percent?,
+  is_checkerboard: Bool,
+  limit: SmallLimit,
+) with scenarios {
+  (p, q, r) = each((2, 2, 2), (2, 3, 4), (6, 3, 2), (7, 3, 2), (30, 40, 5))
+  width_option = if percent is some(n) { "--mirror-width {F64(n) / 100.0}" } else { "" }
+  filling = if is_checkerboard { "--checkerboard" } else { "" }
+  expect_draws(
+    "{p} {q} {r} --width 20 --limit {limit} --mirrors lime {width_option} {filling}",
+    Request {
+      tiling: Tiling(p, q, r),
+      shards: if is_checkerboard { none } else { plain_poster.jewels() },
+      width: 20,
+      height: 20,
+      limit,
+      mirrors: colors.rgb(0, 255, 0),
+      mirror_width: F64(percent else 6) / 100.0,
+    },
+  )
 }
 
 test "draws the model's poster from a long file of many-sided shards" (seed: u64) with scenarios {
@@ -200,6 +223,26 @@ test "refuses options that are out of range" with scenarios {
     expect run_command("3 3 3 --border '#fff8'") == refusal("--border: can't be transparent")
     expect run_command("3 3 3 --width 4000000000") == refusal("that's too many pixels to count")
   })
+}
+
+fn expect_refuses(options: Str, message: Str) {
+  with_tool(() => {
+    expect run_command("7 3 2 {options}") == refusal(message)
+    expect run_command("7 3 2 {options} -o a") == refusal(message) and read_file("a") is none
+  })
+}
+
+test "refuses lines that it can't draw, and writes nothing" with scenarios {
+  (options, message) = each(
+    ("--mirrors reddish", "--mirrors must be a color, such as #3366cc"),
+    ("--mirrors '#fff8'", "--mirrors: can't be transparent"),
+    ("--mirror-width 0.06", "--mirror-width needs --mirrors"),
+    ("--mirrors red --mirror-width 0", "--mirror-width: has to be above 0 and below 1"),
+    ("--mirrors red --mirror-width 1", "--mirror-width: has to be above 0 and below 1"),
+    ("--mirrors red --mirror-width -0.5", "--mirror-width: has to be above 0 and below 1"),
+    ("--mirrors red --mirror-width nan", "--mirror-width has to be a number, such as 0.5 or 1e-8"),
+  )
+  expect_refuses(options, message)
 }
 
 test "a corner can be as large as 2^63 - 1, and no larger" with scenarios {

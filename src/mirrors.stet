@@ -14,6 +14,9 @@ import ./space { Corner, Corners, Space }
 // R. On the sphere they are the sines of those distances, and on the disk the hyperbolic sines.
 pub data Trilinear { p: F64, q: F64, r: F64 }
 
+// The center of the triangle's inscribed circle, in proportion.
+pub const incenter = Trilinear { p: 1.0, q: 1.0, r: 1.0 }
+
 pub type Limit = Int where it >= 0, "can't be negative"
 
 // Where a point lands in the triangle, and how many reflections took it there.
@@ -48,6 +51,32 @@ fn altitude(corners: Corners) -> F64 {
     :sphere | :disk => gram_determinant(corners).abs().sqrt() / sine(corners.p)
     // On the plane the angles don't settle the size, so this gives the triangle an area of 1.
     :plane => (2.0 * sine(corners.q) * sine(corners.r) / sine(corners.p)).sqrt()
+  }
+}
+
+// The coordinates of the triangle's point that has them in this proportion. The sum is the squared
+// length of its vector, times `gram_determinant`. No term is negative, so nothing cancels, as it
+// would in z² - x² - y² far out on the disk.
+fn true_to_scale(corners: Corners, proportion: Trilinear) -> Trilinear {
+  largest = max(proportion.p, max(proportion.q, proportion.r))
+  (p, q, r) = (proportion.p / largest, proportion.q / largest, proportion.r / largest)
+  (cos_p, cos_q, cos_r) = (cosine(corners.p), cosine(corners.q), cosine(corners.r))
+  sum = vec3(p * sine(corners.p), q * sine(corners.q), r * sine(corners.r)).length_squared()
+    + 2.0 * q * r * (cos_p + cos_q * cos_r)
+    + 2.0 * p * r * (cos_q + cos_p * cos_r)
+    + 2.0 * p * q * (cos_r + cos_p * cos_q)
+  scale = altitude(corners) * sine(corners.p) / sum.sqrt()
+  Trilinear { p: p * scale, q: q * scale, r: r * scale }
+}
+
+// This share of the inscribed circle's radius, measured as in a Trilinear. It's a share of the true
+// distance, and not of its sine.
+pub fn share_of_inradius(corners: Corners, share: F64) -> F64 {
+  inradius = true_to_scale(corners, incenter).p
+  match corners.space() {
+    :sphere => (share * inradius.asin()).sin()
+    :plane => share * inradius
+    :disk => (share * inradius.asinh()).sinh()
   }
 }
 

@@ -2,17 +2,22 @@
 import colors { Color }
 import parallel
 import vectors { Vec2, Vec3, vec2 }
-import ./mirrors { Folded, Limit, Mirrors }
+import ./mirrors { Folded, Limit, Mirrors, Trilinear }
 import ./paint { Paint }
 import ./shards { Shard }
 import ./view { Side, View }
 
 pub type Pattern = checkerboard | glass(List<Shard>)
 
+// The lines that show the mirrors. They cover what's nearer to a side than `reach`, which is
+// measured as in a Trilinear.
+pub data Lines { color: Paint, reach: F64 }
+
 pub data Poster {
   view: View,
   mirrors: Mirrors,
   pattern: Pattern,
+  lines: Lines? = none,
   limit: Limit,
   border: Paint,
   smooth: Side,  // A pixel is the average of a square of samples, with this many on a side.
@@ -30,6 +35,29 @@ fn Pattern.color(self, folded: Folded) -> Color {
   }
 }
 
+// The color at a point of the triangle. It's the folded point that is measured, so every copy gets
+// the same lines.
+fn Poster.color(self, folded: Folded) -> Color {
+  Trilinear { p, q, r } = folded.point
+  if @lines is some(lines) and (p < lines.reach or q < lines.reach or r < lines.reach) {
+    return lines.color
+  }
+
+  @pattern.color(folded)
+}
+
+spec fn Poster.is_on_line(self, point: Trilinear) -> Bool {
+  @lines is some(lines) and [point.p, point.q, point.r].any(distance => distance < lines.reach)
+}
+
+spec fn Poster.is_color_of(self, folded: Folded, color: Color) -> Bool {
+  if @is_on_line(folded.point) { return @lines is some(lines) and color == lines.color }
+  match @pattern {
+    :checkerboard => color == paint.checker(folded.reflections)
+    :glass(pieces) => color == shards.color_at(pieces, folded.point)
+  }
+}
+
 // Returns none if the spot is outside the globe or the disk, or exceeds the limit.
 spec fn Poster.fold_at(self, spot: Vec2<F64>) -> Folded? {
   @mirrors.fold(try @view.point_at(spot), @limit)
@@ -37,16 +65,13 @@ spec fn Poster.fold_at(self, spot: Vec2<F64>) -> Folded? {
 
 fn Poster.sample(self, spot: Vec2<F64>) -> Pixel {
   claim match @fold_at(spot) {
-    some(folded) => match @pattern {
-      :checkerboard => result == :painted(paint.checker(folded.reflections))
-      :glass(pieces) => result == :painted(shards.color_at(pieces, folded.point))
-    }
+    some(folded) => result is :painted(color) and @is_color_of(folded, color)
     none => result == if @view.point_at(spot) is none { :painted(@border) } else { :over_limit }
   }
 
   point = @view.point_at(spot) else return :painted(@border)
   folded = @mirrors.fold(point, @limit) else return :over_limit
-  :painted(@pattern.color(folded))
+  :painted(@color(folded))
 }
 
 pub proof fn spots_one_reflection_apart_have_opposite_colors(
@@ -58,6 +83,8 @@ pub proof fn spots_one_reflection_apart_have_opposite_colors(
   require poster.fold_at(here) is some(near)
     and poster.fold_at(there) is some(far)
     and far.reflections == near.reflections + 1
+    and not poster.is_on_line(near.point)
+    and not poster.is_on_line(far.point)
 
   claim poster.sample(here) is :painted(one)
     and poster.sample(there) is :painted(other)
@@ -92,6 +119,11 @@ fn Poster.pixel(self, index: Int) -> Pixel {
   }
 
   :painted(paint.from_light(light.scale(1.0 / F64(@smooth).powi(2))))
+}
+
+pub proof fn lines_keep_the_same_pixels_over_the_limit(poster: Poster, index: Int) {
+  claim (poster.pixel(index) is :over_limit)
+    == (Poster { ..poster, lines: none }.pixel(index) is :over_limit)
 }
 
 spec fn shows(bytes: [u8], index: Int, pixel: Pixel, border: Color) -> Bool {

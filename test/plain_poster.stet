@@ -16,6 +16,8 @@ pub data Request {
   smooth: Int = 3,
   limit: Int = 1000,
   border: Color = colors.rgb(20, 18, 26),
+  mirrors: Color? = none,
+  mirror_width: F64 = 0.06,
 }
 
 pub data Drawing { file: List<u8>, over_limit: Int }
@@ -54,6 +56,11 @@ fn Shard.covers(self, point: Vec3<F64>) -> Bool {
 }
 
 fn Request.color(self, landing: Landing) -> Color {
+  if @mirrors is some(line_color) {
+    Vec3 { x, y, z } = landing.distances.map(distance => @tiling.straighten(distance))
+    if min(x, min(y, z)) < @mirror_width * @tiling.inradius() { return line_color }
+  }
+
   shards = @shards
     else return [colors.rgb(245, 205, 130), colors.rgb(10, 50, 125)][landing.mirrors_crossed % 2]
 

@@ -8,7 +8,12 @@ import vectors { Vec2, Vec3, vec2, vec3 }
 // Side QR, as it looks on the chart.
 type FarSide = line(through: Vec2<F64>, inward: Vec2<F64>) | circle(center: Vec2<F64>, radius: F64)
 
-pub type Tiling { pub readonly curvature: F64, wedge: F64, far_side: FarSide }
+pub type Tiling {
+  pub readonly curvature: F64,
+  pub readonly corners: [Vec2<F64>; 3],
+  wedge: F64,
+  far_side: FarSide,
+}
 
 // Where a point lands, as its distances from the sides opposite P, Q and R, and how many mirrors
 // lie between it and the first triangle.
@@ -22,7 +27,16 @@ pub fn Tiling.new(p: Int, q: Int, r: Int) -> Tiling {
   }
 
   (a, b, c) = (pi / F64(p), pi / F64(q), pi / F64(r))
-  Tiling { curvature, wedge: a, far_side: far_side(curvature, a, b, c) }
+  (to_q, to_r) = (chart_length(curvature, a, b, c), chart_length(curvature, a, c, b))
+  corners = [vec2(0.0, 0.0), vec2(to_q, 0.0), direction(a).scale(to_r)]
+  Tiling { curvature, corners, wedge: a, far_side: far_side(curvature, a, b, c) }
+}
+
+// How long the side from angle a, at the origin, to angle b looks on the chart.
+fn chart_length(curvature: F64, a: F64, b: F64, c: F64) -> F64 {
+  if curvature == 0.0 { return (2.0 / a.tan() + 2.0 / b.tan()).sqrt() }
+  cosine = (c.cos() + a.cos() * b.cos()) / (a.sin() * b.sin())
+  ((1.0 - cosine).abs() / (1.0 + cosine)).sqrt()
 }
 
 // The side opposite angle a, which crosses the x axis at angle b.
@@ -59,6 +73,26 @@ pub fn Tiling.distances(self, point: Vec2<F64>) -> Vec3<F64> {
 
   vec3(from_far_side, point.cross(direction(@wedge)), point.y).scale(@stretch(point))
 }
+
+// The true distance that one of `distances` stands for.
+pub fn Tiling.straighten(self, distance: F64) -> F64 {
+  if @curvature == 0.0 { return distance }
+  if @curvature > 0.0 { distance.asin() } else { distance.asinh() }
+}
+
+// The point of the first triangle whose distances are in this proportion. It's a mix of the
+// corners, each of which is away from one side only.
+pub fn Tiling.point_with(self, proportion: Vec3<F64>) -> Vec2<F64> {
+  var sum = vec3(0.0, 0.0, 0.0)
+  for i, corner in @corners {
+    sum = sum + @lift(corner).scale(proportion.component(i) / @distances(corner).component(i))
+  }
+
+  length = (@curvature * sum.xy().length_squared() + sum.z * sum.z).sqrt()
+  sum.xy().scale(1.0 / if @curvature == 0.0 { sum.z } else { sum.z + length })
+}
+
+pub fn Tiling.inradius(self) -> F64 { @straighten(@distances(@point_with(vec3(1.0, 1.0, 1.0))).z) }
 
 pub fn direction(angle: F64) -> Vec2<F64> { vec2(angle.cos(), angle.sin()) }
 
