@@ -33,10 +33,12 @@ data Options {
   mirrors: Paint?,      // draw the sides of every triangle in this color
   // how far those lines reach from a side, as a share of the inradius (0.06 by default)
   mirror_width: MirrorWidth?,
+  spotlight: Bool,  // dim every triangle but the first
 }
   where width.checked_mul(height else width) is not none, "that's too many pixels to count",
     not checkerboard or shards is none, "a checkerboard has no shards",
-    mirror_width is none or mirrors is not none, "--mirror-width needs --mirrors"
+    mirror_width is none or mirrors is not none, "--mirror-width needs --mirrors",
+    not checkerboard or not spotlight, "--spotlight can't be used with --checkerboard"
 
 Options is cli.Cli {
   p as "P",
@@ -95,6 +97,7 @@ fn Options.poster(self) -> Poster {
       and result.view.height == (@height else @width)
       and result.smooth == @smooth
       and result.limit == @limit
+      and result.spotlight == @spotlight
       and result.border == (@border else paint.charcoal)
       and (result.pattern is :checkerboard) == @checkerboard
   }
@@ -115,6 +118,7 @@ fn Options.poster(self) -> Poster {
     mirrors: Mirrors(@corners()),
     pattern: @pattern(),
     lines: @lines(),
+    spotlight: @spotlight,
     limit: @limit,
     border: @border else paint.charcoal,
     smooth: @smooth,

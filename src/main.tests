@@ -118,6 +118,19 @@ test "draws the model's lines, over shards or a checkerboard" (
   )
 }
 
+test "draws the model's spotlight, on the lines too" (limit: SmallLimit) with scenarios {
+  (p, q, r) = each((2, 3, 4), (6, 3, 2), (5, 4, 3))
+  expect_draws("{p} {q} {r} --width 20 --limit {limit} --mirrors lime --spotlight", Request {
+    tiling: Tiling(p, q, r),
+    shards: plain_poster.jewels(),
+    width: 20,
+    height: 20,
+    limit,
+    mirrors: colors.rgb(0, 255, 0),
+    spotlight: true,
+  })
+}
+
 test "draws the model's poster from a long file of many-sided shards" (seed: u64) with scenarios {
   var rng = random.new(seed), text = ""
   for sides in reverse 3..40 {
@@ -243,6 +256,10 @@ test "refuses lines that it can't draw, and writes nothing" with scenarios {
     ("--mirrors red --mirror-width nan", "--mirror-width has to be a number, such as 0.5 or 1e-8"),
   )
   expect_refuses(options, message)
+}
+
+test "refuses a spotlight on a checkerboard" with scenarios {
+  expect_refuses("--checkerboard --spotlight", "--spotlight can't be used with --checkerboard")
 }
 
 test "a corner can be as large as 2^63 - 1, and no larger" with scenarios {

@@ -120,6 +120,8 @@ spec fn is_in_triangle(point: Trilinear) -> Bool {
   point.p >= 0.0 and point.q >= 0.0 and point.r >= 0.0
 }
 
+pub spec fn Mirrors.enclose(self, point: Vec3<F64>) -> Bool { is_in_triangle(@locate(point)) }
+
 // Where a point is after this many reflections.
 spec fn Mirrors.image(self, start: Vec3<F64>, reflections: Int) -> Vec3<F64> {
   if reflections <= 0 { return start }

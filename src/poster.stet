@@ -18,10 +18,17 @@ pub data Poster {
   mirrors: Mirrors,
   pattern: Pattern,
   lines: Lines? = none,
+  spotlight: Bool = false,
   limit: Limit,
   border: Paint,
   smooth: Side,  // A pixel is the average of a square of samples, with this many on a side.
-}
+} where not spotlight or pattern is not :checkerboard
+
+// What a spot shows before it's shaded. It's dimmed if it's out of the spotlight.
+type Sample = painted(Color) | dimmed(Color) | over_limit
+
+// The share of its light that a dimmed sample keeps.
+const dimness = 0.25
 
 type Pixel = painted(Color) | over_limit
 
@@ -63,15 +70,38 @@ spec fn Poster.fold_at(self, spot: Vec2<F64>) -> Folded? {
   @mirrors.fold(try @view.point_at(spot), @limit)
 }
 
-fn Poster.sample(self, spot: Vec2<F64>) -> Pixel {
+fn Poster.sample(self, spot: Vec2<F64>) -> Sample {
   claim match @fold_at(spot) {
-    some(folded) => result is :painted(color) and @is_color_of(folded, color)
+    some(folded) => result is :painted(color) | :dimmed(color) and @is_color_of(folded, color)
     none => result == if @view.point_at(spot) is none { :painted(@border) } else { :over_limit }
   }
 
+  claim (result is :dimmed(_))
+    == (@spotlight and @fold_at(spot) is some(folded) and folded.reflections > 0)
+
   point = @view.point_at(spot) else return :painted(@border)
   folded = @mirrors.fold(point, @limit) else return :over_limit
-  :painted(@color(folded))
+  color = @color(folded)
+  if @spotlight and folded.reflections > 0 { :dimmed(color) } else { :painted(color) }
+}
+
+// Returns none if the sample is over the limit.
+fn Sample.light(self) -> Vec3<F64>? {
+  match self {
+    :painted(color) => paint.to_light(color)
+    :dimmed(color) => paint.to_light(color).scale(dimness)
+    :over_limit => none
+  }
+}
+
+// This speaks of where the point is, and not of the fold's count.
+pub proof fn the_spotlight_leaves_just_the_first_triangle_bright(poster: Poster, spot: Vec2<F64>) {
+  require poster.spotlight
+
+  claim match poster.view.point_at(spot) {
+    some(point) => (poster.sample(spot) is :painted(_)) == poster.mirrors.enclose(point)
+    none => poster.sample(spot) == :painted(poster.border)
+  }
 }
 
 pub proof fn spots_one_reflection_apart_have_opposite_colors(
@@ -113,17 +143,20 @@ fn Poster.pixel(self, index: Int) -> Pixel {
       invariant @all_fold(index, across, down)
 
       spot = @spot(index, across, down)
-      :painted(color) = @sample(spot) else return :over_limit
-      light = light + paint.to_light(color).scale(@view.brightness(spot))
+      unshaded = @sample(spot).light() else return :over_limit
+      light = light + unshaded.scale(@view.brightness(spot))
     }
   }
 
   :painted(paint.from_light(light.scale(1.0 / F64(@smooth).powi(2))))
 }
 
-pub proof fn lines_keep_the_same_pixels_over_the_limit(poster: Poster, index: Int) {
+pub proof fn lines_and_the_spotlight_keep_the_same_pixels_over_the_limit(
+  poster: Poster,
+  index: Int,
+) {
   claim (poster.pixel(index) is :over_limit)
-    == (Poster { ..poster, lines: none }.pixel(index) is :over_limit)
+    == (Poster { ..poster, lines: none, spotlight: false }.pixel(index) is :over_limit)
 }
 
 spec fn shows(bytes: [u8], index: Int, pixel: Pixel, border: Color) -> Bool {

@@ -172,3 +172,12 @@ test "a globe's slivers alternate all the way around a corner Q of a million" {
     expect poster.sample(spot) == :painted([paint.gold, paint.blue][needed % 2])
   }
 }
+
+test "lines and the spotlight leave the border's pixels and the count alone" (limit: SmallLimit) {
+  corners = Corners { p: each(5, 6, 7), q: 3, r: 2 }
+  plain = Poster { ..checkerboard(corners, 20, 16, limit), pattern: :glass([]) }
+  lines = Lines { color: paint.blue, reach: mirrors.share_of_inradius(corners, 0.5) }
+  (before, after) = (plain.picture(), Poster { ..plain, lines, spotlight: true }.picture())
+  expect after.over_limit == before.over_limit
+  expect after.pixels.map(color => color == green) == before.pixels.map(color => color == green)
+}

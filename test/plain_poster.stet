@@ -18,6 +18,7 @@ pub data Request {
   border: Color = colors.rgb(20, 18, 26),
   mirrors: Color? = none,
   mirror_width: F64 = 0.06,
+  spotlight: Bool = false,
 }
 
 pub data Drawing { file: List<u8>, over_limit: Int }
@@ -101,7 +102,9 @@ fn Request.light_at(self, page: Vec2<F64>) -> Vec3<F64>? {
     place = chart_of_globe(seen)
   }
 
-  light_of(@color(try @tiling.land(place, @limit))).scale(brightness)
+  landing = try @tiling.land(place, @limit)
+  if @spotlight and landing.mirrors_crossed > 0 { brightness /= 4.0 }
+  light_of(@color(landing)).scale(brightness)
 }
 
 fn Request.pixel(self, column: Int, row: Int) -> Color? {
