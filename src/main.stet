@@ -15,6 +15,8 @@ claim never uses files except [files.read, run]
 
 type MirrorWidth = F64 where 0.0 < it < 1.0, "has to be above 0 and below 1"
 
+type Zoom = F64 where 0.01 <= it <= 1000.0, "has to be from 0.01 to 1000"
+
 const default_mirror_width = 0.06
 
 // Draws the kaleidoscope of a mirrored triangle whose angles are 180/P, 180/Q and 180/R degrees.
@@ -33,7 +35,9 @@ data Options {
   mirrors: Paint?,      // draw the sides of every triangle in this color
   // how far those lines reach from a side, as a share of the inradius (0.06 by default)
   mirror_width: MirrorWidth?,
-  spotlight: Bool,  // dim every triangle but the first
+  spotlight: Bool,   // dim every triangle but the first
+  turn: F64 = 0.0,   // turn the view counterclockwise
+  zoom: Zoom = 1.0,  // magnify it, from 0.01 to 1000 times
 }
   where width.checked_mul(height else width) is not none, "that's too many pixels to count",
     not checkerboard or shards is none, "a checkerboard has no shards",
@@ -47,7 +51,9 @@ Options is cli.Cli {
   out as "-o --out FILE",
   border as "--border COLOR",
   mirrors as "--mirrors COLOR",
-  mirror_width as "--mirror-width W"
+  mirror_width as "--mirror-width W",
+  turn as "--turn DEGREES",
+  zoom as "--zoom F"
 }
 
 fn Options.corners(self) -> Corners { Corners { p: @p, q: @q, r: @r } }
@@ -85,6 +91,16 @@ fn Options.lines(self) -> Lines? {
   Lines { color, reach }
 }
 
+fn Options.view(self) -> View {
+  View {
+    space: @corners().space(),
+    width: @width,
+    height: @height else @width,
+    turn: view.turn_of(@turn),
+    zoom: @zoom,
+  }
+}
+
 fn Options.poster(self) -> Poster {
   // The corners stay in the order given, and the view is of the space that they fit.
   claim if succeeds {
@@ -114,7 +130,7 @@ fn Options.poster(self) -> Poster {
   claim if @shards is none { succeeds }
 
   Poster {
-    view: View { space: @corners().space(), width: @width, height: @height else @width },
+    view: @view(),
     mirrors: Mirrors(@corners()),
     pattern: @pattern(),
     lines: @lines(),

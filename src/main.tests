@@ -12,6 +12,7 @@ type SmallSide = Int where 1 <= it <= 24
 type SmallSmooth = Int where 1 <= it <= 8
 type SmallLimit = Int where 0 <= it <= 60
 type Percent = Int where 1 <= it <= 99
+type Degrees = Int where -720 <= it <= 720
 type Filling = checkerboard | built_in | from_file
 
 const whole_triangle = "#585960: 1,0,0 0,1,0 0,0,1\n"
@@ -128,6 +129,29 @@ test "draws the model's spotlight, on the lines too" (limit: SmallLimit) with sc
     limit,
     mirrors: colors.rgb(0, 255, 0),
     spotlight: true,
+  })
+}
+
+test "draws the model's poster turned and zoomed" (degrees: Degrees) with scenarios {
+  (p, zoom) = (each(5, 6, 7), each(0.01, 0.7, 2.5, 1000.0))
+  expect_draws("{p} 3 2 --width 16 --height 12 --turn {degrees} --zoom {zoom}", Request {
+    tiling: Tiling(p, 3, 2),
+    shards: plain_poster.jewels(),
+    width: 16,
+    height: 12,
+    turn: F64(degrees),
+    zoom,
+  })
+}
+
+test "any finite turn is as good as what's left after its whole turns" with scenarios {
+  (degrees, turn) = each(("1e22", 280.0), ("-1e22", 80.0), ("1.7976931348623157e308", 128.0))
+  expect_draws("7 3 2 --width 16 --turn {degrees}", Request {
+    tiling: Tiling(7, 3, 2),
+    shards: plain_poster.jewels(),
+    width: 16,
+    height: 16,
+    turn,
   })
 }
 
@@ -260,6 +284,19 @@ test "refuses lines that it can't draw, and writes nothing" with scenarios {
 
 test "refuses a spotlight on a checkerboard" with scenarios {
   expect_refuses("--checkerboard --spotlight", "--spotlight can't be used with --checkerboard")
+}
+
+test "refuses a view that it can't take, and writes nothing" with scenarios {
+  (options, message) = each(
+    ("--turn left", "--turn has to be a number, such as 0.5 or 1e-8"),
+    ("--turn nan", "--turn has to be a number, such as 0.5 or 1e-8"),
+    ("--turn inf", "--turn has to be a number, such as 0.5 or 1e-8"),
+    ("--turn 1e999", "--turn has to be a number, such as 0.5 or 1e-8"),
+    ("--zoom 0.0099", "--zoom: has to be from 0.01 to 1000"),
+    ("--zoom 1000.1", "--zoom: has to be from 0.01 to 1000"),
+    ("--zoom -1", "--zoom: has to be from 0.01 to 1000"),
+  )
+  expect_refuses(options, message)
 }
 
 test "a corner can be as large as 2^63 - 1, and no larger" with scenarios {

@@ -121,6 +121,19 @@ pub proof fn spots_one_reflection_apart_have_opposite_colors(
     and paint.are_negatives(one, other)
 }
 
+pub proof fn a_point_looks_the_same_wherever_it_is_shown(
+  poster: Poster,
+  here: Vec2<F64>,
+  other_view: View,
+  there: Vec2<F64>,
+) {
+  require identical(poster.view.point_at(here), other_view.point_at(there))
+
+  spec moved = Poster { ..poster, view: other_view }
+  claim moved.sample(there) == poster.sample(here)
+  claim identical(moved.fold_at(there), poster.fold_at(here))
+}
+
 // The middle of one cell of a pixel's grid of samples. Pixels are numbered in reading order.
 fn Poster.spot(self, index: Int, across: Int, down: Int) -> Vec2<F64> {
   within = vec2(F64(across) + 0.5, F64(down) + 0.5).scale(1.0 / F64(@smooth))

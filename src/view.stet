@@ -4,7 +4,19 @@ import ./space { Space }
 
 pub type Side = Int where it >= 1, "has to be at least 1"
 
-pub data View { space: Space, width: Side, height: Side }
+pub data View {
+  space: Space,
+  width: Side,
+  height: Side,
+  turn: Vec2<F64> = vec2(1.0, 0.0),  // The cosine and sine of the counterclockwise turn.
+  zoom: F64 = 1.0,
+}
+
+// Whole turns are taken off first, and exactly, since a huge angle wouldn't survive as radians.
+pub fn turn_of(degrees: F64) -> Vec2<F64> {
+  angle = degrees.floor_mod(360.0).to_radians()
+  vec2(angle.cos(), angle.sin())
+}
 
 // How much of the picture's shorter side a globe or a disk spans.
 const fill = 0.96
@@ -29,17 +41,24 @@ const nudge = vec2(1.3e-5, 0.7e-5)
 fn View.place(self, spot: Vec2<F64>) -> Vec2<F64> {
   (width, height) = (F64(@width), F64(@height))
   centered = vec2(spot.x - width / 2.0, height / 2.0 - spot.y) + nudge
-  centered.scale(2.0 / (fill * min(width, height)))
+  centered.scale(2.0 / (fill * @zoom * min(width, height)))
+}
+
+// The point at a place on the page, if P were in the middle and Q to its right.
+fn lift(space: Space, place: Vec2<F64>) -> Vec3<F64>? {
+  match space {
+    :sphere => on_globe(place)
+    :plane => Vec3.of(place.scale(field_radius * fill), 1.0)
+    :disk => on_hyperboloid(place)
+  }
 }
 
 // Returns none for a spot that's outside the globe or the disk.
 pub fn View.point_at(self, spot: Vec2<F64>) -> Vec3<F64>? {
-  place = @place(spot)
-  match @space {
-    :sphere => lean(try on_globe(place))
-    :plane => Vec3.of(place.scale(field_radius * fill), 1.0)
-    :disk => on_hyperboloid(place)
-  }
+  // The point is turned, and not the place, so that rounding can't move a spot across the rim.
+  seen = try lift(@space, @place(spot))
+  unturned = Vec3.of(seen.xy().rotate(vec2(@turn.x, -@turn.y)), seen.z)
+  if @space == :sphere { lean(unturned) } else { unturned }
 }
 
 // The share of its light that a spot keeps. Only the globe is shaded, so that it looks round.

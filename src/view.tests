@@ -66,3 +66,10 @@ test "the globe is brightest at the upper left" {
   expect wide(:sphere).brightness(vec2(115.0, 54.0)) > 0.99
   expect wide(:sphere).brightness(vec2(210.0, 165.0)) < 0.25
 }
+
+test "a quarter turn takes what was on the right to the top" (space: Space) {
+  right = wide(space).point_at(vec2(200.0, 100.0)) else panic("outside the circle")
+  turned = View { ..wide(space), turn: turn_of(90.0) }
+  top = turned.point_at(vec2(150.0, 50.0)) else panic("outside the circle")
+  expect (top - right).length() < 1e-5
+}

@@ -19,6 +19,8 @@ pub data Request {
   mirrors: Color? = none,
   mirror_width: F64 = 0.06,
   spotlight: Bool = false,
+  turn: F64 = 0.0,
+  zoom: F64 = 1.0,
 }
 
 pub data Drawing { file: List<u8>, over_limit: Int }
@@ -90,15 +92,18 @@ fn chart_of_globe(seen: Vec3<F64>) -> Vec2<F64> {
 // The light at a place on the page, whose nearer edges are 1 from its center. It's none over the
 // limit.
 fn Request.light_at(self, page: Vec2<F64>) -> Vec3<F64>? {
-  var place = page.scale(1.0 / 0.96), brightness = 1.0
+  unzoomed = page.scale(1.0 / @zoom)
+  unturned = unzoomed.rotate(tiling.direction(-@turn.to_radians()))
+  var place = unturned.scale(1.0 / 0.96), brightness = 1.0
   if @tiling.curvature == 0.0 {
-    place = page.scale(F64(196).sqrt() / 2.0)
+    place = unturned.scale(F64(196).sqrt() / 2.0)
   } else if @tiling.curvature < 0.0 {
     if place.length() >= 1.0 { return light_of(@border) }
   } else {
     if place.length() > 1.0 { return light_of(@border) }
     seen = Vec3.of(place, (1.0 - place.length_squared()).sqrt())
-    brightness = 0.22 + 0.78 * max(seen.dot(vec3(-0.36, 0.48, 0.8)), 0.0).powi(2)
+    lit = Vec3.of(unzoomed.scale(1.0 / 0.96), seen.z)
+    brightness = 0.22 + 0.78 * max(lit.dot(vec3(-0.36, 0.48, 0.8)), 0.0).powi(2)
     place = chart_of_globe(seen)
   }
 
