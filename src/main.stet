@@ -2,7 +2,7 @@
 import cli
 import io
 import system
-import ./mirrors { Limit, Mirrors }
+import ./mirrors { Limit, Mirrors, Trilinear }
 import ./paint { Paint }
 import ./poster { Lines, Pattern, Poster }
 import ./shards
@@ -16,6 +16,21 @@ claim never uses files except [files.read, run]
 type MirrorWidth = F64 where 0.0 < it < 1.0, "has to be above 0 and below 1"
 
 type Zoom = F64 where 0.01 <= it <= 1000.0, "has to be from 0.01 to 1000"
+
+// A point of the first triangle, written as in a shard.
+type Center { point: Trilinear }
+
+Center is Shown {
+  fn text(self) -> Text { "{@point.p},{@point.q},{@point.r}" }
+}
+
+Center is FromText {
+  misfit = "must be three numbers, such as 2,1,0.5, that aren't negative or all 0"
+
+  fn read(text: Str) -> Center? {
+    Center { point: shards.parse_point(text) catch _ { return none } }
+  }
+}
 
 const default_mirror_width = 0.06
 
@@ -36,6 +51,7 @@ data Options {
   // how far those lines reach from a side, as a share of the inradius (0.06 by default)
   mirror_width: MirrorWidth?,
   spotlight: Bool,   // dim every triangle but the first
+  center: Center?,   // put this point of the first triangle in the middle, such as 1,1,1
   turn: F64 = 0.0,   // turn the view counterclockwise
   zoom: Zoom = 1.0,  // magnify it, from 0.01 to 1000 times
 }
@@ -52,6 +68,7 @@ Options is cli.Cli {
   border as "--border COLOR",
   mirrors as "--mirrors COLOR",
   mirror_width as "--mirror-width W",
+  center as "--center POINT",
   turn as "--turn DEGREES",
   zoom as "--zoom F"
 }
@@ -96,6 +113,7 @@ fn Options.view(self) -> View {
     space: @corners().space(),
     width: @width,
     height: @height else @width,
+    center: @center.map(center => mirrors.point_with(@corners(), center.point)),
     turn: view.turn_of(@turn),
     zoom: @zoom,
   }

@@ -2,6 +2,7 @@
 import codec
 import colors
 import random
+import vectors { vec3 }
 import server/scenarios {
   CommandResult, check_all_or_nothing, read_file, read_file_bytes, run_command, write_file,
 }
@@ -13,6 +14,8 @@ type SmallSmooth = Int where 1 <= it <= 8
 type SmallLimit = Int where 0 <= it <= 60
 type Percent = Int where 1 <= it <= 99
 type Degrees = Int where -720 <= it <= 720
+type Weight = Int where 0 <= it <= 9
+type Point { p: Weight, q: Weight, r: Weight } where p + q + r > 0
 type Filling = checkerboard | built_in | from_file
 
 const whole_triangle = "#585960: 1,0,0 0,1,0 0,0,1\n"
@@ -141,6 +144,41 @@ test "draws the model's poster turned and zoomed" (degrees: Degrees) with scenar
     height: 12,
     turn: F64(degrees),
     zoom,
+  })
+}
+
+test "draws the model's poster around any center, with every other option" (
+  center: Point,
+  degrees: Degrees,
+  limit: SmallLimit,
+) with scenarios {
+  (p, q, r) = each((2, 2, 2), (2, 3, 5), (3, 6, 2), (7, 3, 2), (30, 40, 5))
+  view = "--center {center.p},{center.q},{center.r} --turn {degrees} --zoom 1.25"
+  expect_draws(
+    "{p} {q} {r} --width 16 --height 12 --limit {limit} --mirrors lime --spotlight {view}",
+    Request {
+      tiling: Tiling(p, q, r),
+      shards: plain_poster.jewels(),
+      width: 16,
+      height: 12,
+      limit,
+      mirrors: colors.rgb(0, 255, 0),
+      spotlight: true,
+      center: vec3(F64(center.p), F64(center.q), F64(center.r)),
+      turn: F64(degrees),
+      zoom: 1.25,
+    },
+  )
+}
+
+test "only the ratios of the center's numbers matter" with scenarios {
+  (p, center) = (each(5, 6, 7), each("1e308,1e308,0", "1e-320,1e-320,0", "0.5,0.5,-0"))
+  expect_draws("{p} 3 2 --width 12 --center {center}", Request {
+    tiling: Tiling(p, 3, 2),
+    shards: plain_poster.jewels(),
+    width: 12,
+    height: 12,
+    center: vec3(1.0, 1.0, 0.0),
   })
 }
 
@@ -297,6 +335,14 @@ test "refuses a view that it can't take, and writes nothing" with scenarios {
     ("--zoom -1", "--zoom: has to be from 0.01 to 1000"),
   )
   expect_refuses(options, message)
+}
+
+test "refuses a center that a shard couldn't have, and writes nothing" with scenarios {
+  point = each("0,0,0", "-1,2,0", "1,2,-1", "1,1", "1,1,1,1", "'1, 1, 1'", "nan,1,1", "1e999,1,1")
+  expect_refuses(
+    "--center {point}",
+    "--center must be three numbers, such as 2,1,0.5, that aren't negative or all 0",
+  )
 }
 
 test "a corner can be as large as 2^63 - 1, and no larger" with scenarios {

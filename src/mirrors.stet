@@ -98,6 +98,14 @@ fn Mirrors.locate(self, point: Vec3<F64>) -> Trilinear {
   Trilinear { p: @normal_p.dot(Vec3.of(point.xy(), z)), q: @normal_q.dot(point.xy()), r: point.y }
 }
 
+// The point of the first triangle whose coordinates are in this proportion. It undoes `locate`.
+pub fn point_with(corners: Corners, proportion: Trilinear) -> Vec3<F64> {
+  Mirrors { normal_p, normal_q, .. } = Mirrors(corners)
+  Trilinear { p, q, r } = true_to_scale(corners, proportion)
+  xy = vec2((q - normal_q.y * r) / normal_q.x, r)
+  Vec3.of(xy, (p - normal_p.xy().dot(xy)) / normal_p.z)
+}
+
 // Reflects a point in a mirror that it's behind, or returns none if it's in the triangle. Whichever
 // is chosen, one mirror line fewer then lies between the point and the triangle.
 fn Mirrors.reflect_inward(self, point: Vec3<F64>) -> Vec3<F64>? {

@@ -28,18 +28,18 @@ fn flatten(point: Trilinear) -> Vec2<F64> {
   vec2(q / (p + q + r), r / (p + q + r))
 }
 
-fn parse_point(word: Str) -> Vec2<F64> {
+pub fn parse_point(word: Str) -> Trilinear {
   [some(p), some(q), some(r)] =
     word.split(',').map(part => part.to_float()) else fail Problem.bad_point
   if min(p, min(q, r)) < 0.0 or p + q + r == 0.0 { fail Problem.outside }
-  flatten(Trilinear { p, q, r })
+  Trilinear { p, q, r }
 }
 
 fn parse_shard(line: Str) -> Shard {
   (name, some(points)) = line.cut(':') else fail Problem.no_colon
   named = colors.parse(name.trim()) else fail Problem.unknown_color
   color = Paint.of(named) else fail Problem.transparent
-  outline = points.words().list().map(word => parse_point(word))
+  outline = points.words().list().map(word => flatten(parse_point(word)))
   if outline.size < 3 { fail Problem.too_few_points }
   Shard { color, outline }
 }

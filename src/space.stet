@@ -6,10 +6,10 @@ pub type Corner = Int where it >= 2, "has to be at least 2"
 pub data Corners { p: Corner, q: Corner, r: Corner }
 
 // `comparison` is how 1/p + 1/q + 1/r compares with 1.
-pub table Space | title: Str        | comparison: Str {
-  sphere        | "sphere"          | ">"
-  plane         | "plane"           | "="
-  disk          | "hyperbolic disk" | "<"
+pub table Space | title: Str        | comparison: Str | curvature: F64 {
+  sphere        | "sphere"          | ">"             | 1.0
+  plane         | "plane"           | "="             | 0.0
+  disk          | "hyperbolic disk" | "<"             | -1.0
 }
 
 pub fn Corners.space(self) -> Space {

@@ -8,6 +8,7 @@ pub data View {
   space: Space,
   width: Side,
   height: Side,
+  center: Vec3<F64>? = none,  // The point in the middle. Without one that's P, and a globe leans.
   turn: Vec2<F64> = vec2(1.0, 0.0),  // The cosine and sine of the counterclockwise turn.
   zoom: F64 = 1.0,
 }
@@ -58,7 +59,23 @@ pub fn View.point_at(self, spot: Vec2<F64>) -> Vec3<F64>? {
   // The point is turned, and not the place, so that rounding can't move a spot across the rim.
   seen = try lift(@space, @place(spot))
   unturned = Vec3.of(seen.xy().rotate(vec2(@turn.x, -@turn.y)), seen.z)
+  if @center is some(center) { return slide(@space, center, unturned) }
   if @space == :sphere { lean(unturned) } else { unturned }
+}
+
+// Where a point goes as the space slides, without turning, along the straight line from P to `to`.
+fn slide(space: Space, to: Vec3<F64>, point: Vec3<F64>) -> Vec3<F64> {
+  along = space.curvature * to.xy().dot(point.xy())
+  Vec3.of(point.xy() + to.xy().scale(point.z - along / (1.0 + to.z)), to.z * point.z - along)
+}
+
+pub proof fn centering_and_turning_leave_the_rim_and_the_light_in_place(
+  view: View,
+  spot: Vec2<F64>,
+) {
+  spec plain = View { space: view.space, width: view.width, height: view.height, zoom: view.zoom }
+  claim (view.point_at(spot) is none) == (plain.point_at(spot) is none)
+  claim identical(view.brightness(spot), plain.brightness(spot))
 }
 
 // The share of its light that a spot keeps. Only the globe is shaded, so that it looks round.

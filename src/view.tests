@@ -1,7 +1,9 @@
-import ./mirrors { Mirrors }
+import ./mirrors { Mirrors, Trilinear }
 import ./space { Corners }
 
 type Column = Int where 0 <= it < 300
+type Weight = Int where 1 <= it <= 100
+type Offset = Int where -60 <= it <= 60
 type Row = Int where 0 <= it < 200
 
 fn wide(space: Space) -> View { View { space, width: 300, height: 200 } }
@@ -72,4 +74,27 @@ test "a quarter turn takes what was on the right to the top" (space: Space) {
   turned = View { ..wide(space), turn: turn_of(90.0) }
   top = turned.point_at(vec2(150.0, 50.0)) else panic("outside the circle")
   expect (top - right).length() < 1e-5
+}
+
+// The squared length of the chord between two spots' points, which settles their true distance.
+fn View.chord(self, here: Vec2<F64>, there: Vec2<F64>) -> F64 {
+  (some(one), some(other)) = (@point_at(here), @point_at(there)) else panic("outside the circle")
+  (one - other).xy().length_squared() + @space.curvature * (one.z - other.z).powi(2)
+}
+
+test "centering and turning change no distance, and put the center in the middle" (
+  weights: [Weight; 3],
+  degrees: Int,
+  offsets: [Offset; 4],
+) {
+  corners = Corners { p: each(5, 6, 7, 50), q: 3, r: 2 }
+  proportion = Trilinear { p: F64(weights[0]), q: F64(weights[1]), r: F64(weights[2]) }
+  (plain, center) = (wide(corners.space()), mirrors.point_with(corners, proportion))
+  moved = View { ..plain, center, turn: turn_of(F64(degrees)) }
+  middle = vec2(150.0 - nudge.x, 100.0 + nudge.y)
+  expect moved.point_at(middle) is some(point) and (point - center).length() < 1e-9
+
+  here = middle + vec2(F64(offsets[0]), F64(offsets[1]))
+  there = middle + vec2(F64(offsets[2]), F64(offsets[3]))
+  expect moved.chord(here, there).is_near(plain.chord(here, there), 1e-7)
 }

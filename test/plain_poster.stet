@@ -19,6 +19,7 @@ pub data Request {
   mirrors: Color? = none,
   mirror_width: F64 = 0.06,
   spotlight: Bool = false,
+  center: Vec3<F64>? = none,
   turn: F64 = 0.0,
   zoom: F64 = 1.0,
 }
@@ -104,8 +105,10 @@ fn Request.light_at(self, page: Vec2<F64>) -> Vec3<F64>? {
     seen = Vec3.of(place, (1.0 - place.length_squared()).sqrt())
     lit = Vec3.of(unzoomed.scale(1.0 / 0.96), seen.z)
     brightness = 0.22 + 0.78 * max(lit.dot(vec3(-0.36, 0.48, 0.8)), 0.0).powi(2)
-    place = chart_of_globe(seen)
+    place = if @center is none { chart_of_globe(seen) } else { place.scale(1.0 / (1.0 + seen.z)) }
   }
+
+  if @center is some(center) { place = @tiling.slide(place, @tiling.point_with(center)) }
 
   landing = try @tiling.land(place, @limit)
   if @spotlight and landing.mirrors_crossed > 0 { brightness /= 4.0 }

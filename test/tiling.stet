@@ -94,6 +94,13 @@ pub fn Tiling.point_with(self, proportion: Vec3<F64>) -> Vec2<F64> {
 
 pub fn Tiling.inradius(self) -> F64 { @straighten(@distances(@point_with(vec3(1.0, 1.0, 1.0))).z) }
 
+// Slides the chart so that its origin goes to `to`. With points as complex numbers, that's Möbius's
+// (point + to) / (1 - curvature × point × the conjugate of to).
+pub fn Tiling.slide(self, point: Vec2<F64>, to: Vec2<F64>) -> Vec2<F64> {
+  below = vec2(1.0, 0.0) - point.rotate(vec2(to.x, -to.y)).scale(@curvature)
+  (point + to).rotate(vec2(below.x, -below.y)).scale(1.0 / below.length_squared())
+}
+
 pub fn direction(angle: F64) -> Vec2<F64> { vec2(angle.cos(), angle.sin()) }
 
 fn FarSide.reflect(self, point: Vec2<F64>) -> Vec2<F64> {
