@@ -15,7 +15,22 @@ claim never uses files except [files.read, run]
 
 type MirrorWidth = F64 where 0.0 < it < 1.0, "has to be above 0 and below 1"
 
-type Zoom = F64 where 0.01 <= it <= 1000.0, "has to be from 0.01 to 1000"
+type Magnification = F64 where 0.01 <= it <= 1000.0
+type Zoom = times(Magnification) | fit
+
+Zoom is Shown {
+  fn text(self) -> Text {
+    if self is :times(factor) { "{factor}" } else { "fit" }
+  }
+}
+
+Zoom is FromText {
+  misfit = "must be fit, or a number from 0.01 to 1000"
+
+  fn read(text: Str) -> Zoom? {
+    if text == "fit" { :fit } else { :times(try Magnification.of(try text.to_float())) }
+  }
+}
 
 // A point of the first triangle, written as in a shard.
 type Center { point: Trilinear }
@@ -50,10 +65,10 @@ data Options {
   mirrors: Paint?,      // draw the sides of every triangle in this color
   // how far those lines reach from a side, as a share of the inradius (0.06 by default)
   mirror_width: MirrorWidth?,
-  spotlight: Bool,   // dim every triangle but the first
-  center: Center?,   // put this point of the first triangle in the middle, such as 1,1,1
-  turn: F64 = 0.0,   // turn the view counterclockwise
-  zoom: Zoom = 1.0,  // magnify it, from 0.01 to 1000 times
+  spotlight: Bool,           // dim every triangle but the first
+  center: Center?,           // put this point of the first triangle in the middle, such as 1,1,1
+  turn: F64 = 0.0,           // turn the view counterclockwise
+  zoom: Zoom = :times(1.0),  // magnify it 0.01 to 1000 times, or fit the first triangle with `fit`
 }
   where width.checked_mul(height else width) is not none, "that's too many pixels to count",
     not checkerboard or shards is none, "a checkerboard has no shards",
@@ -109,13 +124,17 @@ fn Options.lines(self) -> Lines? {
 }
 
 fn Options.view(self) -> View {
-  View {
-    space: @corners().space(),
-    width: @width,
-    height: @height else @width,
-    center: @center.map(center => mirrors.point_with(@corners(), center.point)),
-    turn: view.turn_of(@turn),
-    zoom: @zoom,
+  corners = @corners()
+  center = @center.map(center => mirrors.point_with(corners, center.point))
+  (space, width, height) = (corners.space(), @width, @height else @width)
+  unzoomed = View { space, width, height, center, turn: view.turn_of(@turn) }
+  match @zoom {
+    :times(zoom) => View { ..unzoomed, zoom }
+    :fit => {
+      middle = center else mirrors.point_with(corners, mirrors.incenter)
+      zoom = view.zoom_to_fit(space, middle, mirrors.vertices(corners))
+      View { ..unzoomed, center: middle, zoom }
+    }
   }
 }
 

@@ -171,6 +171,21 @@ test "draws the model's poster around any center, with every other option" (
   )
 }
 
+test "draws the model's fitted view, around 1,1,1 or another center" (center: Point?)
+    with scenarios {
+  (p, q, r) = each((2, 2, 9), (2, 3, 5), (3, 6, 2), (7, 3, 2), (3, 2, 7), (30, 40, 5))
+  option = if center is some(point) { "--center {point.p},{point.q},{point.r}" } else { "" }
+  request = Request {
+    tiling: Tiling(p, q, r),
+    shards: plain_poster.jewels(),
+    width: 12,
+    height: 16,
+    center: center.map(point => vec3(F64(point.p), F64(point.q), F64(point.r))),
+  }
+
+  expect_draws("{p} {q} {r} --width 12 --height 16 --zoom fit {option}", request.fitted())
+}
+
 test "only the ratios of the center's numbers matter" with scenarios {
   (p, center) = (each(5, 6, 7), each("1e308,1e308,0", "1e-320,1e-320,0", "0.5,0.5,-0"))
   expect_draws("{p} 3 2 --width 12 --center {center}", Request {
@@ -330,9 +345,11 @@ test "refuses a view that it can't take, and writes nothing" with scenarios {
     ("--turn nan", "--turn has to be a number, such as 0.5 or 1e-8"),
     ("--turn inf", "--turn has to be a number, such as 0.5 or 1e-8"),
     ("--turn 1e999", "--turn has to be a number, such as 0.5 or 1e-8"),
-    ("--zoom 0.0099", "--zoom: has to be from 0.01 to 1000"),
-    ("--zoom 1000.1", "--zoom: has to be from 0.01 to 1000"),
-    ("--zoom -1", "--zoom: has to be from 0.01 to 1000"),
+    ("--zoom 0.0099", "--zoom must be fit, or a number from 0.01 to 1000"),
+    ("--zoom 1000.1", "--zoom must be fit, or a number from 0.01 to 1000"),
+    ("--zoom nan", "--zoom must be fit, or a number from 0.01 to 1000"),
+    ("--zoom fits", "--zoom must be fit, or a number from 0.01 to 1000"),
+    ("--zoom -1", "--zoom must be fit, or a number from 0.01 to 1000"),
   )
   expect_refuses(options, message)
 }

@@ -106,6 +106,13 @@ pub fn point_with(corners: Corners, proportion: Trilinear) -> Vec3<F64> {
   Vec3.of(xy, (p - normal_p.xy().dot(xy)) / normal_p.z)
 }
 
+// Where corners P, Q and R are.
+pub fn vertices(corners: Corners) -> List<Vec3<F64>> {
+  [(1.0, 0.0, 0.0), (0.0, 1.0, 0.0), (0.0, 0.0, 1.0)].map(
+    ((p, q, r)) => point_with(corners, Trilinear { p, q, r })
+  )
+}
+
 // Reflects a point in a mirror that it's behind, or returns none if it's in the triangle. Whichever
 // is chosen, one mirror line fewer then lies between the point and the triangle.
 fn Mirrors.reflect_inward(self, point: Vec3<F64>) -> Vec3<F64>? {

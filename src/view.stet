@@ -78,6 +78,27 @@ pub proof fn centering_and_turning_leave_the_rim_and_the_light_in_place(
   claim identical(view.brightness(spot), plain.brightness(spot))
 }
 
+// How far from the middle of the page a point is shown, at a zoom of 1, with this center. On a
+// globe it has to be on the near side, as any two points of one triangle are for each other.
+fn distance_on_page(space: Space, center: Vec3<F64>, point: Vec3<F64>) -> F64 {
+  radius = slide(space, vec3(-center.x, -center.y, center.z), point).xy().length()
+  match space {
+    :sphere => radius
+    :plane => radius / (field_radius * fill)
+    :disk => radius / (1.0 + radius.hypot(1.0))
+  }
+}
+
+// The zoom that puts the farthest of these points where a globe's or a disk's rim would be.
+pub fn zoom_to_fit(space: Space, center: Vec3<F64>, points: [Vec3<F64>]) -> F64 {
+  var farthest = 0.0
+  for point in points {
+    farthest = max(farthest, distance_on_page(space, center, point))
+  }
+
+  1.0 / farthest
+}
+
 // The share of its light that a spot keeps. Only the globe is shaded, so that it looks round.
 pub fn View.brightness(self, spot: Vec2<F64>) -> F64 {
   if @space != :sphere { return 1.0 }

@@ -98,3 +98,22 @@ test "centering and turning change no distance, and put the center in the middle
   there = middle + vec2(F64(offsets[2]), F64(offsets[3]))
   expect moved.chord(here, there).is_near(plain.chord(here, there), 1e-7)
 }
+
+test "fitting puts the farthest corner 48% of the shorter side from the middle" {
+  // Seen from P, the farthest corner of each of these is Q, which is straight to the right.
+  corners = Corners { p: each(3, 4, 5, 6, 7, 50), q: 3, r: 2 }
+  (space, vertices) = (corners.space(), mirrors.vertices(corners))
+  zoom = zoom_to_fit(space, vertices[0], vertices)
+  fitted = View { ..wide(space), center: vertices[0], zoom }
+  expect fitted.point_at(vec2(246.0 - nudge.x, 100.0 + nudge.y)) is some(point)
+    and (point - vertices[1]).length() < 1e-9
+}
+
+test "every triangle has a center and a zoom that fits it, however sharp it is" {
+  sizes = [2, 3, 6, 7, 1000, 1_000_000_000, Int.max_value()]
+  corners = Corners { p: each(sizes), q: each(sizes), r: each(sizes) }
+  vertices = mirrors.vertices(corners)
+  for center in vertices + [mirrors.point_with(corners, mirrors.incenter)] {
+    expect center.is_finite() and 0.999 < zoom_to_fit(corners.space(), center, vertices) < 10.0
+  }
+}

@@ -134,6 +134,19 @@ fn byte_of(total_light: F64, samples: Int) -> u8 {
   u8(level.round().to_int() else panic("not a number"))
 }
 
+// The request with `--zoom fit` added.
+pub fn Request.fitted(self) -> Request {
+  center = @center else vec3(1.0, 1.0, 1.0)
+  back = @tiling.point_with(center).scale(-1.0)
+  on_page = @tiling.corners.map(corner => {
+    place = @tiling.slide(corner, back)
+    if @tiling.curvature == 0.0 { return place.length() / 7.0 }
+    0.96 * if @tiling.curvature < 0.0 { place.length() } else { @tiling.lift(place).xy().length() }
+  })
+
+  Request { ..self, center, zoom: 0.96 / max(on_page[0], max(on_page[1], on_page[2])) }
+}
+
 pub fn Request.draw(self) -> Drawing {
   pixels = parallel.filled_by(@width * @height, n => @pixel(n % @width, n / @width))
   var file = "P6\n{@width} {@height}\n255\n".into_bytes()
