@@ -357,7 +357,7 @@ test "refuses a view that it can't take, and writes nothing" with scenarios {
 test "refuses a center that a shard couldn't have, and writes nothing" with scenarios {
   point = each("0,0,0", "-1,2,0", "1,2,-1", "1,1", "1,1,1,1", "'1, 1, 1'", "nan,1,1", "1e999,1,1")
   expect_refuses(
-    "--center {point}",
+    "--mirrors white --center {point}",
     "--center must be three numbers, such as 2,1,0.5, that aren't negative or all 0",
   )
 }
@@ -377,4 +377,138 @@ test "refuses numbers that make no triangle" with scenarios {
     expect run_command("3 3 2.5") == refusal("R has to be an integer")
     expect run_command("3 3").exit_code == 2
   })
+}
+
+// The owner's own examples. Every pixel is gray, so each is written as one byte.
+fn expect_grays(arguments: Str, rows: List<List<u8>>, over_limit: Int = 0) {
+  with_tool(() => {
+    write_file("two.txt", "#7a7a7a: 1,0,0 0,1,0 0,0,1\n#6f6f6f: 1,0,0 1,1,0 1,1,1 1,0,1\n")
+    (width, height) = (rows[0].size, rows.size)
+    rest = "--shards two.txt --width {width} --height {height} --smooth 1 --border '#2e2e2e'"
+    ran = run_command("{arguments} {rest}")
+    var expected = "P6\n{width} {height}\n255\n".into_bytes()
+    for row in rows { expected.extend(row.flat_map(gray => List.filled(3, gray))) }
+    expect ran.exit_code == 0 and ran.stdout.bytes == expected
+    expect ran.stderr.contains("\n{over_limit} pixels exceeded")
+  })
+}
+
+fn as_letters(picture: Str) -> List<List<u8>> { picture.lines().map(row => copy row.bytes) }
+
+fn as_hex(picture: Str) -> List<List<u8>> {
+  picture.lines().map(row => codec.from_hex(row.replace(" ", "")) else panic("not hex"))
+}
+
+test "wide lines on a flat field" with scenarios {
+  picture = """
+    MMozzMMMzzoMM
+    MoMzMzMzMzMoM
+    MzzMzoMozMzzM
+    MzMzMoMoMzMzM
+    MMzooMMMoozMM
+    MMMMMMMMMMMMM
+    MMzooMMMoozMM
+    MzMzMoMoMzMzM
+    MzzMzoMozMzzM
+    MoMzMzMzMzMoM
+    MMozzMMMzzoMM
+    """
+  expect_grays("4 4 2 --mirrors '#4d4d4d' --mirror-width 0.3 --zoom 4", as_letters(picture))
+}
+
+test "the view for writing shards" with scenarios {
+  picture = """
+    >>%%%>>>>>888888%8
+    >>>>>>>>>>8888%%88
+    >>88>8>>>>8888%888
+    >888888>>>>8888888
+    88888%88>z>8888888
+    8888888ozz>>%8888>
+    888%8oooozz>>>>>>%
+    888%88888>>>%%%>>>
+    888888888>>>>>>>>>
+    8%888888>>>>>8888>
+    88%88888>%>88888%8
+    >88888%>>>>88%8888
+    """
+  expect_grays("7 3 2 --mirrors '#4d4d4d' --spotlight --zoom fit", as_letters(picture))
+}
+
+test "a disk around Q, turned clockwise, up to a limit" with scenarios {
+  picture = """
+    ..............
+    ....%%........
+    ...>>>>>8.....
+    ..>8>>%%%%....
+    ...%Mz%8%%>...
+    ..8%MzM>>>>...
+    ..>%8>M%%%%...
+    ..>%%%%.>8....
+    ...>>>>...%...
+    ...>%%8%......
+    ....%%.%......
+    ..............
+    ..............
+    ..............
+    """
+  expect_grays(
+    "5 4 3 --mirrors '#4d4d4d' --mirror-width 0.2 --spotlight --center 0,1,0 --turn -30 --limit 3",
+    as_letters(picture),
+    over_limit: 86,
+  )
+}
+
+test "a centered and turned globe, with its shading" with scenarios {
+  picture = """
+    2e 2e 2e 2f 32 2f 14 2e 2e 2e
+    2e 2e 22 23 3b 20 31 16 2e 2e
+    2e 21 24 38 3d 21 33 18 11 2e
+    27 22 37 37 3b 21 32 2b 12 17
+    1a 32 22 3a 46 42 2f 17 20 0d
+    29 32 35 42 67 60 26 24 0f 0d
+    20 18 2f 2f 39 4d 21 1c 1b 1b
+    2e 22 15 23 21 2c 10 0e 1b 2e
+    2e 2e 0f 1b 1a 0e 0d 17 2e 2e
+    2e 2e 2e 1b 1b 0d 1b 2e 2e 2e
+    """
+  expect_grays(
+    "4 3 2 --mirrors '#4d4d4d' --mirror-width 0.25 --spotlight --center 1,2,1 --turn 90",
+    as_hex(picture),
+  )
+}
+
+test "50 50 50 around its incenter, cut off at the edges" with scenarios {
+  picture = """
+    ...8>>>>>>>>>...
+    ..>>>>>>>>z>>>..
+    ..>>>>>>>z>>>8..
+    .>8888>>zz>>>>>.
+    .888888zzz>>>88.
+    .8888ooozz>>888.
+    .888oooozz>>888.
+    .888888zzz>>>8>.
+    .>88888>zz>>>>>.
+    ..>>>>>>>>z>>8..
+    ..>>>>>>>>>>>8..
+    ...>>>>>>>>>>...
+    """
+  expect_grays("50 50 50 --spotlight --center 1,1,1 --zoom 1.25", as_letters(picture))
+}
+
+test "a flat field, fitted around R" with scenarios {
+  picture = """
+    888>>>>8888888
+    8888>>88888888
+    88>>>>88888888
+    >>>>>>>8888888
+    >>>>>>>>888888
+    >>>>>>>>>888>>
+    >>888>>z>>>>>>
+    888888zzz>>>>>
+    88888oozz>>>>>
+    8888oo88>>>>88
+    88888888>>8888
+    8888888>>>>888
+    """
+  expect_grays("6 3 2 --spotlight --center 0,0,1 --zoom fit --turn 20", as_letters(picture))
 }
