@@ -164,6 +164,20 @@ fn Options.poster(self) -> Poster {
       }
   }
 
+  // The view is moved as was asked, and by nothing else.
+  claim if succeeds {
+    asked = Corners { p: @p, q: @q, r: @r }
+    center = match (@center, @zoom) {
+      (some(given), _) => some(mirrors.point_with(asked, given.point))
+      (none, :fit) => some(mirrors.point_with(asked, Trilinear { p: 1.0, q: 1.0, r: 1.0 }))
+      (none, :times(_)) => none
+    }
+
+    identical(result.view.center, center)
+      and identical(result.view.turn, view.turn_of(@turn))
+      and if @zoom is :times(factor) { identical(result.view.zoom, factor) }
+  }
+
   claim if @shards is none { succeeds }
 
   Poster {
