@@ -370,6 +370,16 @@ test "a corner can be as large as 2^63 - 1, and no larger" with scenarios {
   })
 }
 
+test "triangles too fine for the arithmetic are drawn in any view, and not refused" with scenarios {
+  huge = Int.max_value()
+  corners = each("{huge} {huge} {huge}", "{huge} 3 2", "2 {huge} 2")
+  view = "--center {each("0,1,0", "1,1,1")} --zoom {each("fit", "1000")}"
+  with_tool(() => {
+    expect run_command("{corners} --width 3 --mirrors red --spotlight {view} -o a").exit_code == 0
+    expect read_file_bytes("a")?.size == "P6\n3 3\n255\n".size + 27
+  })
+}
+
 test "refuses numbers that make no triangle" with scenarios {
   with_tool(() => {
     expect run_command("1 3 3") == refusal("P: has to be at least 2")

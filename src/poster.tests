@@ -181,3 +181,17 @@ test "lines and the spotlight leave the border's pixels and the count alone" (li
   expect after.over_limit == before.over_limit
   expect after.pixels.map(color => color == green) == before.pixels.map(color => color == green)
 }
+
+test "the wedges around a sharp corner Q are counted from the first triangle, at the most zoom" {
+  (p, q, r) = each((50, 50, 50), (100, 100, 100), (3, 1000, 2), (2, 1000, 2))
+  corners = Corners { p, q, r }
+  plain = checkerboard(corners, 200, 200)
+  view = View { ..plain.view, center: mirrors.vertices(corners)[1], zoom: 1000.0 }
+  for wedge in -q..q {
+    // P is to the left, so the first triangle is the wedge just above that line.
+    angle = pi - (F64(wedge) + 0.5) * pi / F64(q)
+    spot = vec2(100.0 + 50.0 * angle.cos(), 100.0 - 50.0 * angle.sin())
+    point = view.point_at(spot) else panic("outside the circle")
+    expect plain.mirrors.fold(point, 1000)?.reflections == wedge.abs()
+  }
+}

@@ -1,4 +1,5 @@
 // Compares the posters of the built program, $PROGRAM, with the model's, at the default size.
+import colors
 import error
 import exec
 import ./plain_poster { Drawing, Request }
@@ -25,4 +26,11 @@ fn main() {
   limited = Request { ..by_default(7), limit: 12 }.draw()
   compare("README.md's example", "{program} 7 3 2 --limit 12", limited)
   if limited.over_limit != 318_370 { fail error.other("README.md's example has the wrong count") }
+
+  lesson = Request { ..by_default(7), mirrors: colors.rgb(255, 255, 255), spotlight: true }
+  compare(
+    "the view for writing shards",
+    "{program} 7 3 2 --mirrors white --spotlight --zoom fit",
+    lesson.fitted().draw(),
+  )
 }

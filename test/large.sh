@@ -16,3 +16,16 @@ done
 counted=$(sed -n 's/ pixels exceeded.*//p' report | tr -d ,)
 test "$counted" -gt 0
 test "$(LC_ALL=C tr -cd Z < poster.ppm | wc -c)" -eq $((3 * counted))
+
+# Lines and the spotlight leave the count alone, in a moved view too. Those pixels are still "ZZZ",
+# which no blend of black shards and dark blue lines can have in it.
+echo 'black: 1,0,0 0,1,0 0,0,1' > black.txt
+moved() {
+  "$PROGRAM" 6 3 2 --shards black.txt --limit 9 --border '#5a5a5a' --center 1,2,3 --turn 17 \
+    --zoom 1.5 --width 2480 --height 3508 --smooth 2 "$@" -o poster.ppm 2> report
+  sed -n 's/ pixels exceeded.*//p' report | tr -d ,
+}
+counted=$(moved)
+test "$counted" -gt 0
+test "$(moved --mirrors '#000040' --spotlight)" -eq "$counted"
+test "$(LC_ALL=C tr -cd Z < poster.ppm | wc -c)" -eq $((3 * counted))
