@@ -17,9 +17,9 @@ is reflected back into that one triangle, and takes the color of the shard that 
     tmp/main 5 3 2 --checkerboard --border white -o globe.ppm
     tmp/main 6 3 2 --width 2480 --height 3508 > a4.ppm
 
-Corner P goes in the middle, or above it on a globe, so another order of the same numbers gives
-another view. Pixels that need more reflections than `--limit` get the border color, and are counted
-on standard error:
+Unless you move the view, corner P goes in the middle, or above it on a globe, so another order of
+the same numbers gives another view. Pixels that need more reflections than `--limit` get the
+border color, and are counted on standard error:
 
     $ tmp/main 7 3 2 --limit 12 -o short.ppm
     hyperbolic disk, since 1/7 + 1/3 + 1/2 < 1
@@ -28,6 +28,41 @@ on standard error:
 It exits with 2 if an argument or the shards are wrong, and with 3 if the poster can't be written.
 If standard output is a pipe that's closed early, it ends quietly, with 141. Ctrl-C leaves `--out` as
 it was, but may leave a hidden partial file beside it, until the next save to that name.
+
+## The mirrors and the one triangle
+
+These options work together, in all three spaces. The first triangle is the one that all the others
+copy.
+
+- **`--mirrors COLOR`** draws the sides of every copy, over shards or a checkerboard.
+- **`--mirror-width W`** says how far those lines reach from a side: W times the radius of the
+  triangle's inscribed circle. Both are true distances in the space, so lines shrink with the
+  copies. W is above 0 and below 1, and 0.06 by default. It needs `--mirrors`.
+- **`--spotlight`** leaves the first triangle as it is, and every other a quarter of its light,
+  lines included. It can't be used with `--checkerboard`.
+- **`--center POINT`** puts a point of the first triangle, written as in a shard, in the middle.
+  With `1,0,0` that's P, with Q to its right and R above that line. For any other, the space slides
+  straight from there, without turning. A disk's rim stays put, and a globe loses its lean.
+- **`--turn DEGREES`** then turns the view counterclockwise, or clockwise if it's negative. A globe
+  stays lit from the upper left.
+- **`--zoom F`** then magnifies the picture, from 0.01 to 1000 times. What passes the edges is cut
+  off, and isn't counted. **`--zoom fit`** puts the first triangle's farthest corner 48% of the
+  shorter side from the middle, and centers on `1,1,1` if there's no `--center`.
+
+Reflections are counted from the first triangle, wherever the center is. So a center at a corner of
+n takes a `--limit` of at least n, and a flat field takes a higher one the further you zoom out.
+
+For a lesson, show the finished poster, then its mirrors, then the one triangle, and then that
+triangle up close, which is also the view for writing shards:
+
+    tmp/main 7 3 2 -o 1.ppm
+    tmp/main 7 3 2 --mirrors white -o 2.ppm
+    tmp/main 7 3 2 --mirrors white --spotlight -o 3.ppm
+    tmp/main 7 3 2 --mirrors white --spotlight --zoom fit -o 4.ppm
+
+Then ask how small a triangle's angles can get. This one's add up to less than 11 degrees:
+
+    tmp/main 50 50 50 --mirrors white --spotlight --center 1,1,1 --turn 90 -o 5.ppm
 
 ## Your own shards
 
@@ -53,27 +88,46 @@ the wrong one, so a color or the count can be wrong. That happens as close as th
 or beside a very sharp corner, after about 90,000 reflections on a disk and 100 million on a globe.
 Such triangles are drawn like any other, with no warning.
 
+That limit is measured on the picture with P in the middle, at a zoom of 1. Moving the view doesn't
+make the arithmetic any finer, but it can enlarge those triangles until their errors show:
+- **A zoom** of F magnifies the limit too. At 1000, it's 1/100,000 of the picture.
+- **A center at a very sharp corner** of a disk, other than P, brings in triangles from near the
+  rim, and from nearer still if P is sharp too. `100 100 100 --center 0,1,0` is right even at a zoom
+  of 1000. But `1000 1000 1000 --center 0,1,0` has about one sample in 100 in the wrong triangle,
+  and at a zoom of 1000 about half. To look closely at a sharp corner, make it P.
+- **A center far from a very sharp P** does the same, as `1,1,1` and `--zoom fit` are. On a disk,
+  a sample or two in 100 is wrong when P is a million, and a quarter or more from 100 million.
+
 ## What's proved, and what's tested
 
 Proved, with where each proof stops:
 - **The space.** The choice of sphere, plane or disk is exact, for any three corners, and the poster
   gets that space's view.
 - **The options.** The poster gets the corners in the order given, and the size, smoothing, limit,
-  border and choice of checkerboard that were asked for. Reading the command line and the shards is
-  only tested.
+  border, choice of checkerboard, lines, spotlight, center, turn and zoom that were asked for.
+  Reading the command line and the shards is only tested. So is the geometry that turns the numbers
+  into a line's reach, a center's place, a rotation and the zoom that fits.
 - **Folding.** It always ends, and stops as soon as the point is in the triangle. It takes no more
   reflections than the limit, and gives up only if that many leave the point outside. Any limit
   that's enough gives the same answer. That the mirrors stand at the angles asked for, and that each
   step is a true reflection, is only tested.
-- **A sample's color.** It's the shards' color where the sample folds to, or in a checkerboard the
-  color for its number of reflections, or outside a globe or a disk the border color. A sample is
-  over the limit exactly when its fold gives up. Finding the point of the space that a sample shows,
-  and the shard that lies at a point, is only tested.
-- **The checkerboard.** Two samples whose folds differ by one reflection have colors that are each
-  other's negative, before a globe is shaded. That triangles sharing a side do differ by one is only
+- **A sample's color.** It's the lines' color if the sample folds to within their reach of a side,
+  and that reach is the same for all three sides and every copy. Otherwise it's the shards' color
+  there, or in a checkerboard the color for its number of reflections. Outside a globe or a disk
+  it's the border color. A sample is over the limit exactly when its fold gives up. Finding the
+  point of the space that a sample shows, and the shard that lies at a point, is only tested.
+- **The spotlight.** It picks for dimming just the samples that need a reflection and are within the
+  limit, and never one in the first triangle or outside a globe or a disk. That they then keep a
+  quarter of their light is only tested.
+- **The view.** Two samples that show the same point have the same color before shading, and need as
+  many reflections, whatever their views. A center and a turn move neither the rim nor a globe's
+  shading. That the view slides, turns and magnifies as described is only tested.
+- **The checkerboard.** Two samples that are off the lines, and whose folds differ by one
+  reflection, have colors that are each other's negative, before a globe is shaded. That triangles
+  sharing a side do differ by one is only tested.
+- **The limit.** A pixel is over the limit exactly when one of its samples is, and lines and the
+  spotlight never change whether it is. Placing the samples, and shading and averaging them, is only
   tested.
-- **The limit.** A pixel is over the limit exactly when one of its samples is. Placing the samples,
-  and shading and averaging them, is only tested.
 - **The bytes and the count.** The poster's bytes are a header and then every pixel, once and in
   order, with the border color for each one over the limit. The count that goes to the report is the
   number of those. The words of the header and the report, and passing the bytes on to the file or
@@ -91,4 +145,7 @@ The geometry is in floating point, and is tested against models that share no co
 - For corners up to 1,000, pairs of neighbors are walked up to hundreds of reflections away, and
   have to stay mirror images that are one reflection apart.
 - Whole posters and their counts have to match [test/plain_poster.stet](test/plain_poster.stet) byte
-  for byte: small ones with generated options, and the default one of each space at full size.
+  for byte: small ones with generated options, and at full size the default one of each space and
+  the view for writing shards.
+- Around a center at corner Q, every wedge has to take the right number of reflections at a zoom of
+  1000, for a few triangles with corners up to 1,000.

@@ -50,6 +50,7 @@ Center is FromText {
 const default_mirror_width = 0.06
 
 // Draws the kaleidoscope of a mirrored triangle whose angles are 180/P, 180/Q and 180/R degrees.
+// To show a class the mirrors and the one triangle: 7 3 2 --mirrors white --spotlight --zoom fit
 data Options {
   p: Corner,
   q: Corner,
@@ -63,12 +64,13 @@ data Options {
   limit: Limit = 1000,  // the most reflections that a pixel may take
   border: Paint?,       // the color around the picture, and of pixels that exceed the limit
   mirrors: Paint?,      // draw the sides of every triangle in this color
-  // how far those lines reach from a side, as a share of the inradius (0.06 by default)
+  // their width on each side, between 0 and 1 of the inscribed circle's radius (0.06 by default)
   mirror_width: MirrorWidth?,
-  spotlight: Bool,           // dim every triangle but the first
-  center: Center?,           // put this point of the first triangle in the middle, such as 1,1,1
-  turn: F64 = 0.0,           // turn the view counterclockwise
-  zoom: Zoom = :times(1.0),  // magnify it 0.01 to 1000 times, or fit the first triangle with `fit`
+  spotlight: Bool,  // dim all but the first triangle (not with --checkerboard)
+  center: Center?,  // put this point of the first triangle in the middle, written as in a shard
+  turn: F64 = 0.0,  // then turn the view counterclockwise
+  // then magnify it from 0.01 to 1000 times, or say fit to frame the first triangle
+  zoom: Zoom = :times(1.0),
 }
   where width.checked_mul(height else width) is not none, "that's too many pixels to count",
     not checkerboard or shards is none, "a checkerboard has no shards",

@@ -14,3 +14,4 @@ grep -q 'hyperbolic disk' report
 grep -q '^0 pixels exceeded' report
 
 "$PROGRAM" --help | grep -q usage
+"$PROGRAM" --help | grep -q -e '--mirrors white --spotlight --zoom fit'
