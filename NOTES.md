@@ -1,7 +1,10 @@
 # Notes
 
 ## Open questions about the spec
-None.
+- May `--even` and `--odd` be the same color? The ticket that added them doesn't list that among its
+  refusals, but SPEC.md says that triangles sharing a side always have opposite colors (rule 3). So
+  for now it's refused. Allowing it would give plain posters that show only the mirrors, as a file
+  with one shard over the whole triangle already does.
 
 ## Rules that must always hold
 Those that rest on geometry hold as far as the arithmetic reaches, which README.md gives.
@@ -10,7 +13,8 @@ Those that rest on geometry hold as far as the arithmetic reaches, which README.
    1/p + 1/q + 1/r is over 1, a plane if it's exactly 1, and a disk if it's under.
 2. The triangle has the angles that I asked for, and every copy is its true mirror image, with the
    same shards in the same places.
-3. In a checkerboard, two triangles that share a side have opposite colors, under any lines.
+3. In a checkerboard, two triangles that share a side have opposite colors, under any lines: one has
+   the even color and the other the odd one, and those are never the same.
 4. A pixel is reflected until it's in the triangle, and never more often than the limit.
 5. Every pixel that exceeds the limit has the border color, and the count is of exactly those.
 6. A run that fails never leaves half a poster at `--out`, and `--out` never replaces my shards.
@@ -20,11 +24,15 @@ Those that rest on geometry hold as far as the arithmetic reaches, which README.
    color, and are counted.
 9. Every copy has the same lines, equally wide on all three sides, and the spotlight leaves just the
    first triangle bright.
+10. My checkerboard's colors never change which pixels exceed the limit, or the count.
+11. Without `--even` and `--odd`, every poster has the bytes that it had before there were such
+    options.
 
 ## Other rules
 - A corner is a whole number from 2 to 2^63 - 1.
-- A checkerboard has two plain colors, each the other's negative, and shows no shards. Asking for
-  shards as well is refused.
+- A checkerboard has two plain colors, and shows no shards. Asking for shards as well is refused.
+- The two colors are compared by their red, green and blue, however they're written, and a default
+  counts too. The least difference is enough, and either may be the border's or the lines' color.
 - The border color also surrounds a globe or a disk. Those pixels aren't counted.
 - A pixel is the average of `--smooth` by `--smooth` samples, so colors blend along an edge. If any
   sample exceeds the limit, the whole pixel does. Needing exactly the limit doesn't exceed it.
