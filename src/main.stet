@@ -3,7 +3,7 @@ import cli
 import io
 import system
 import ./mirrors { Limit, Mirrors, Trilinear }
-import ./paint { Paint }
+import ./paint { Checker, Paint }
 import ./poster { Lines, Pattern, Poster }
 import ./shards
 import ./space { Corner, Corners }
@@ -51,12 +51,16 @@ const default_mirror_width = 0.06
 
 // Draws the kaleidoscope of a mirrored triangle whose angles are 180/P, 180/Q and 180/R degrees.
 // To show a class the mirrors and the one triangle: 7 3 2 --mirrors white --spotlight --zoom fit
+// For a handout: 7 3 2 --checkerboard --even black --odd white --border white
 data Options {
   p: Corner,
   q: Corner,
   r: Corner,
-  shards: cli.File?,    // a file with a line for each shard, such as red: 1,0,0 1,1,0 1,1,1
-  checkerboard: Bool,   // color the triangles alternately, with no shards
+  shards: cli.File?,   // a file with a line for each shard, such as red: 1,0,0 1,1,0 1,1,1
+  checkerboard: Bool,  // color the triangles alternately, with no shards
+  // the checkerboard's color for an even number of reflections, 0 included (#f5cd82 by default)
+  even: Paint?,
+  odd: Paint?,          // its color for an odd number (#0a327d by default)
   out: cli.File?,       // where to save the PPM, in place of standard output
   width: Side = 1000,   // in pixels
   height: Side?,        // in pixels, if it isn't the same as the width
@@ -74,6 +78,8 @@ data Options {
 }
   where width.checked_mul(height else width) is not none, "that's too many pixels to count",
     not checkerboard or shards is none, "a checkerboard has no shards",
+    even is none or checkerboard, "--even needs --checkerboard",
+    odd is none or checkerboard, "--odd needs --checkerboard",
     mirror_width is none or mirrors is not none, "--mirror-width needs --mirrors",
     not checkerboard or not spotlight, "--spotlight can't be used with --checkerboard"
 
@@ -81,6 +87,8 @@ Options is cli.Cli {
   p as "P",
   q as "Q",
   r as "R",
+  even as "--even COLOR",
+  odd as "--odd COLOR",
   out as "-o --out FILE",
   border as "--border COLOR",
   mirrors as "--mirrors COLOR",
@@ -107,7 +115,10 @@ fn read_shards(file: Path) -> Pattern {
 }
 
 fn Options.pattern(self) -> Pattern {
-  if @checkerboard { return :checkerboard }
+  if @checkerboard {
+    return :checkerboard(Checker { even: @even else paint.gold, odd: @odd else paint.blue })
+  }
+
   file = @shards else return :glass(shards.built_in())
   pattern = read_shards(file.path())
   out = @out else return pattern
@@ -154,7 +165,7 @@ fn Options.poster(self) -> Poster {
       and result.limit == @limit
       and result.spotlight == @spotlight
       and result.border == (@border else paint.charcoal)
-      and (result.pattern is :checkerboard) == @checkerboard
+      and (result.pattern is :checkerboard(_)) == @checkerboard
   }
 
   // The lines are as wide as was asked, whatever the view.

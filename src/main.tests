@@ -16,6 +16,7 @@ type Percent = Int where 1 <= it <= 99
 type Degrees = Int where -720 <= it <= 720
 type Weight = Int where 0 <= it <= 9
 type Point { p: Weight, q: Weight, r: Weight } where p + q + r > 0
+type Rgb { red: u8, green: u8, blue: u8 }
 type Filling = checkerboard | built_in | from_file
 
 const whole_triangle = "#585960: 1,0,0 0,1,0 0,0,1\n"
@@ -186,6 +187,40 @@ test "draws the model's fitted view, around 1,1,1 or another center" (center: Po
   expect_draws("{p} {q} {r} --width 12 --height 16 --zoom fit {option}", request.fitted())
 }
 
+fn Rgb.color(self) -> colors.Color { colors.rgb(@red, @green, @blue) }
+
+fn as_option(name: Str, color: Rgb?) -> Text {
+  if color is some(rgb) { "{name} 'rgb({rgb.red} {rgb.green} {rgb.blue})'" } else { "" }
+}
+
+test "draws the model's checkerboard in any colors, with lines and in a moved view" (
+  even: Rgb?,
+  odd: Rgb?,
+  center: Point,
+  degrees: Degrees,
+  limit: SmallLimit,
+) with scenarios {
+  p = each(5, 6, 7)
+  chosen = "--checkerboard {as_option("--even", even)} {as_option("--odd", odd)}"
+  view = "--center {center.p},{center.q},{center.r} --turn {degrees} --zoom 1.25"
+  arguments = "{p} 3 2 --width 16 --height 12 --limit {limit} --mirrors lime {chosen} {view}"
+  request = Request {
+    tiling: Tiling(p, 3, 2),
+    shards: none,
+    even: even?.color() else colors.rgb(245, 205, 130),
+    odd: odd?.color() else colors.rgb(10, 50, 125),
+    width: 16,
+    height: 12,
+    limit,
+    mirrors: colors.rgb(0, 255, 0),
+    center: vec3(F64(center.p), F64(center.q), F64(center.r)),
+    turn: F64(degrees),
+    zoom: 1.25,
+  }
+
+  expect_draws(arguments, request)
+}
+
 test "only the ratios of the center's numbers matter" with scenarios {
   (p, center) = (each(5, 6, 7), each("1e308,1e308,0", "1e-320,1e-320,0", "0.5,0.5,-0"))
   expect_draws("{p} 3 2 --width 12 --center {center}", Request {
@@ -331,6 +366,23 @@ test "refuses lines that it can't draw, and writes nothing" with scenarios {
     ("--mirrors red --mirror-width 1", "--mirror-width: has to be above 0 and below 1"),
     ("--mirrors red --mirror-width -0.5", "--mirror-width: has to be above 0 and below 1"),
     ("--mirrors red --mirror-width nan", "--mirror-width has to be a number, such as 0.5 or 1e-8"),
+  )
+  expect_refuses(options, message)
+}
+
+test "refuses a checkerboard's color that it can't paint, and writes nothing" with scenarios {
+  option = each("--even", "--odd")
+  expect_refuses("--checkerboard {option} reddish", "{option} must be a color, such as #3366cc")
+  expect_refuses("--checkerboard {option} transparent", "{option}: can't be transparent")
+  expect_refuses("--checkerboard {option} '#fffffffe'", "{option}: can't be transparent")
+}
+
+test "refuses a checkerboard's colors without a checkerboard" with scenarios {
+  (options, message) = each(
+    ("--even black --odd white", "--even needs --checkerboard"),
+    ("--even '#f5cd82'", "--even needs --checkerboard"),
+    ("--odd white", "--odd needs --checkerboard"),
+    ("--odd white --shards whole.txt", "--odd needs --checkerboard"),
   )
   expect_refuses(options, message)
 }

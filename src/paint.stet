@@ -10,9 +10,12 @@ pub const blue = colors.rgb(10, 50, 125)
 pub const ivory = colors.rgb(250, 243, 224)
 pub const charcoal = colors.rgb(20, 18, 26)
 
-// The color of the checkerboard's triangle that is this many reflections from the first.
-pub fn checker(reflections: Int) -> Color {
-  if reflections % 2 == 0 { gold } else { blue }
+// A checkerboard's colors, for the triangles that take an even or an odd number of reflections.
+pub data Checker { even: Paint = gold, odd: Paint = blue }
+
+// The color of the triangle that is this many reflections from the first.
+pub fn Checker.color(self, reflections: Int) -> Color {
+  if reflections % 2 == 0 { @even } else { @odd }
 }
 
 pub spec fn are_negatives(one: Color, other: Color) -> Bool {
@@ -21,10 +24,10 @@ pub spec fn are_negatives(one: Color, other: Color) -> Bool {
     and one.blue() + other.blue() == 255
 }
 
-pub proof fn one_reflection_gives_the_negative(reflections: Int) {
+pub proof fn by_default_one_reflection_gives_the_negative(reflections: Int) {
   require 0 <= reflections < Int.max_value()
 
-  claim are_negatives(checker(reflections), checker(reflections + 1))
+  claim are_negatives(Checker {}.color(reflections), Checker {}.color(reflections + 1))
 }
 
 const channel_light: List<F64> = List.filled_by(256, n => colors.srgb_to_linear(F64(n) / 255.0))

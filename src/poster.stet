@@ -3,11 +3,11 @@ import colors { Color }
 import parallel
 import vectors { Vec2, Vec3, vec2 }
 import ./mirrors { Folded, Limit, Mirrors, Trilinear }
-import ./paint { Paint }
+import ./paint { Checker, Paint }
 import ./shards { Shard }
 import ./view { Side, View }
 
-pub type Pattern = checkerboard | glass(List<Shard>)
+pub type Pattern = checkerboard(Checker) | glass(List<Shard>)
 
 // The lines that show the mirrors. They cover what's nearer to a side than `reach`, which is
 // measured as in a Trilinear.
@@ -22,7 +22,7 @@ pub data Poster {
   limit: Limit,
   border: Paint,
   smooth: Side,  // A pixel is the average of a square of samples, with this many on a side.
-} where not spotlight or pattern is not :checkerboard
+} where not spotlight or pattern is not :checkerboard(_)
 
 // What a spot shows before it's shaded. It's dimmed if it's out of the spotlight.
 type Sample = painted(Color) | dimmed(Color) | over_limit
@@ -37,7 +37,7 @@ data Band { bytes: List<u8>, over_limit: Int }
 
 fn Pattern.color(self, folded: Folded) -> Color {
   match self {
-    :checkerboard => paint.checker(folded.reflections)
+    :checkerboard(checker) => checker.color(folded.reflections)
     :glass(pieces) => shards.color_at(pieces, folded.point)
   }
 }
@@ -60,7 +60,7 @@ spec fn Poster.is_on_line(self, point: Trilinear) -> Bool {
 spec fn Poster.is_color_of(self, folded: Folded, color: Color) -> Bool {
   if @is_on_line(folded.point) { return @lines is some(lines) and color == lines.color }
   match @pattern {
-    :checkerboard => color == paint.checker(folded.reflections)
+    :checkerboard(checker) => color == checker.color(folded.reflections)
     :glass(pieces) => color == shards.color_at(pieces, folded.point)
   }
 }
@@ -109,7 +109,7 @@ pub proof fn spots_one_reflection_apart_have_opposite_colors(
   here: Vec2<F64>,
   there: Vec2<F64>,
 ) {
-  require poster.pattern is :checkerboard
+  require poster.pattern is :checkerboard(_)
   require poster.fold_at(here) is some(near)
     and poster.fold_at(there) is some(far)
     and far.reflections == near.reflections + 1
@@ -118,7 +118,9 @@ pub proof fn spots_one_reflection_apart_have_opposite_colors(
 
   claim poster.sample(here) is :painted(one)
     and poster.sample(there) is :painted(other)
-    and paint.are_negatives(one, other)
+    and poster.pattern is :checkerboard(checker)
+    and ((one, other) == (checker.even, checker.odd) or (other, one) == (checker.even, checker.odd))
+    and if checker == Checker {} { paint.are_negatives(one, other) }
 }
 
 pub proof fn a_point_looks_the_same_wherever_it_is_shown(

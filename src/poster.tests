@@ -12,7 +12,7 @@ fn checkerboard(corners: Corners, width: Int, height: Int, limit: Limit = 1000) 
   Poster {
     view,
     mirrors: Mirrors(corners),
-    pattern: :checkerboard,
+    pattern: :checkerboard(Checker {}),
     limit,
     border: green,
     smooth: 1,

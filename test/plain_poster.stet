@@ -11,6 +11,8 @@ pub data Shard { color: Color, points: List<Vec3<F64>> }
 pub data Request {
   tiling: Tiling,
   shards: List<Shard>?,
+  even: Color = colors.rgb(245, 205, 130),
+  odd: Color = colors.rgb(10, 50, 125),
   width: Int = 1000,
   height: Int = 1000,
   smooth: Int = 3,
@@ -65,9 +67,7 @@ fn Request.color(self, landing: Landing) -> Color {
     if min(x, min(y, z)) < @mirror_width * @tiling.inradius() { return line_color }
   }
 
-  shards = @shards
-    else return [colors.rgb(245, 205, 130), colors.rgb(10, 50, 125)][landing.mirrors_crossed % 2]
-
+  shards = @shards else return [@even, @odd][landing.mirrors_crossed % 2]
   var color = colors.rgb(250, 243, 224)
   for shard in shards {
     if shard.covers(landing.distances) { color = shard.color }
