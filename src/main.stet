@@ -80,6 +80,7 @@ data Options {
     not checkerboard or shards is none, "a checkerboard has no shards",
     even is none or checkerboard, "--even needs --checkerboard",
     odd is none or checkerboard, "--odd needs --checkerboard",
+    (even else paint.gold) != (odd else paint.blue), "--even and --odd can't be the same color",
     mirror_width is none or mirrors is not none, "--mirror-width needs --mirrors",
     not checkerboard or not spotlight, "--spotlight can't be used with --checkerboard"
 

@@ -218,7 +218,11 @@ test "draws the model's checkerboard in any colors, with lines and in a moved vi
     zoom: 1.25,
   }
 
-  expect_draws(arguments, request)
+  if request.even == request.odd {
+    expect_refuses(chosen, "--even and --odd can't be the same color")
+  } else {
+    expect_draws(arguments, request)
+  }
 }
 
 test "only the ratios of the center's numbers matter" with scenarios {
@@ -385,6 +389,29 @@ test "refuses a checkerboard's colors without a checkerboard" with scenarios {
     ("--odd white --shards whole.txt", "--odd needs --checkerboard"),
   )
   expect_refuses(options, message)
+}
+
+test "refuses one color for all of a checkerboard, however it comes about" with scenarios {
+  options = each(
+    "--even red --odd red",
+    "--even white --odd '#FFF' --mirrors black",
+    "--even '#0a327d'",
+    "--odd 'rgb(245 205 130)'",
+  )
+  expect_refuses("--checkerboard {options}", "--even and --odd can't be the same color")
+}
+
+test "a checkerboard's colors may be swapped, barely differ, or be the border's" with scenarios {
+  (even, odd) = each(("#0a327d", "#f5cd82"), ("#000000", "#000001"), ("#ffffff", "#14121a"))
+  p = each(5, 6, 7)
+  expect_draws("{p} 3 2 --width 16 --checkerboard --even '{even}' --odd '{odd}'", Request {
+    tiling: Tiling(p, 3, 2),
+    shards: none,
+    even: colors.parse(even) else panic("not a color"),
+    odd: colors.parse(odd) else panic("not a color"),
+    width: 16,
+    height: 16,
+  })
 }
 
 test "refuses a spotlight on a checkerboard" with scenarios {

@@ -11,7 +11,7 @@ pub const ivory = colors.rgb(250, 243, 224)
 pub const charcoal = colors.rgb(20, 18, 26)
 
 // A checkerboard's colors, for the triangles that take an even or an odd number of reflections.
-pub data Checker { even: Paint = gold, odd: Paint = blue }
+pub data Checker { even: Paint = gold, odd: Paint = blue } where even != odd
 
 // The color of the triangle that is this many reflections from the first.
 pub fn Checker.color(self, reflections: Int) -> Color {
