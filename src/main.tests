@@ -601,3 +601,86 @@ test "a flat field, fitted around R" with scenarios {
     """
   expect_grays("6 3 2 --spotlight --center 0,0,1 --zoom fit --turn 20", as_letters(picture))
 }
+
+// The owner's examples of chosen colors. Each pixel is three characters.
+fn expect_checkerboard(arguments: Str, rows: List<Text>, over_limit: Int = 0) {
+  with_tool(() => {
+    (width, height) = (rows[0].size / 3, rows.size)
+    ran = run_command("{arguments} --checkerboard --width {width} --height {height}")
+    expect ran.exit_code == 0 and ran.stdout == "P6\n{width} {height}\n255\n" + rows.join("")
+    expect ran.stderr.contains("\n{over_limit} pixels exceeded")
+  })
+}
+
+test "chosen colors on a turned and zoomed flat field" with scenarios {
+  rows: List<Text> = [
+    "ABCABCxyzABCABCABC",
+    "ABCxyzABCxyzABCABC",
+    "ABCABCxyzABCxyzABC",
+    "ABCABCABCxyzABCABC",
+  ]
+  chosen = "--even '#414243' --odd '#78797a'"
+  expect_checkerboard("6 3 2 --smooth 1 --zoom 3 --turn 10 {chosen}", rows)
+}
+
+test "a chosen even color, with the odd triangles still blue" with scenarios {
+  rows: List<Text> = [
+    "......\n2}\n2}......",
+    "...\n2}ABCABC\n2}...",
+    "\n2}ABC\n2}\n2}\n2}ABC",
+    "ABC\n2}ABCABCABC\n2}",
+    "...ABC\n2}\n2}ABC...",
+    "......ABCABC......",
+  ]
+  chosen = "--even '#414243' --border '#2e2e2e'"
+  expect_checkerboard("7 3 2 --smooth 1 {chosen}", rows)
+}
+
+test "chosen colors up to a limit" with scenarios {
+  rows: List<Text> = [
+    "..................",
+    "......ABCxyzABC...",
+    "......ABCxyzABC...",
+    "......ABCxyzxyz...",
+    ".........xyz......",
+    "..................",
+  ]
+  chosen = "--even '#78797a' --odd '#414243' --border '#2e2e2e'"
+  expect_checkerboard("5 4 2 --smooth 1 --limit 6 --turn 10 {chosen}", rows, over_limit: 14)
+}
+
+test "chosen colors shaded on a globe" with scenarios {
+  rows: List<Text> = [
+    "......qYB@MZ......",
+    "...O^n|cJqYC[H5...",
+    "BP]y`HKZjDR`XE3%.7",
+    "9EQjS>AO\\:FS.8C$-5",
+    "...2=H2=HI9)>0\"...",
+    "......$-5$-5......",
+  ]
+  chosen = "--even '#506070' --odd '#7e644b' --border '#2e2e2e'"
+  expect_checkerboard("3 3 2 --smooth 1 {chosen}", rows)
+}
+
+test "lines over chosen colors" with scenarios {
+  rows: List<Text> = [
+    "xyz###############",
+    "xyzABCxyzABC######",
+    "###xyz######xyzABC",
+    "###ABCABCABCABCABC",
+    "xyzABCxyzxyz###xyz",
+    "######ABC###ABCxyz",
+  ]
+  chosen = "--even '#414243' --odd '#78797a' --mirrors '#232323'"
+  expect_checkerboard("7 3 2 --smooth 1 --mirror-width 0.15 --zoom fit {chosen}", rows)
+}
+
+test "chosen colors smoothed along the edges" with scenarios {
+  rows: List<Text> = [
+    "xyzSTUxyzabc",
+    "mnoSTUABCabc",
+    "mnoabcxyzabc",
+  ]
+  chosen = "--even '#414243' --odd '#78797a'"
+  expect_checkerboard("4 4 2 --smooth 2 --center 1,1,1 --zoom 8 --turn 20 {chosen}", rows)
+}
