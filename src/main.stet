@@ -1,5 +1,6 @@
 // Reads the command line, writes the poster, and reports on it to standard error.
 import cli
+import colors
 import io
 import system
 import ./mirrors { Limit, Mirrors, Trilinear }
@@ -167,6 +168,12 @@ fn Options.poster(self) -> Poster {
       and result.spotlight == @spotlight
       and result.border == (@border else paint.charcoal)
       and (result.pattern is :checkerboard(_)) == @checkerboard
+  }
+
+  // Each of a checkerboard's colors is the one asked for, or else its own default.
+  claim if succeeds and result.pattern is :checkerboard(checker) {
+    checker.even == (@even else colors.rgb(245, 205, 130))
+      and checker.odd == (@odd else colors.rgb(10, 50, 125))
   }
 
   // The lines are as wide as was asked, whatever the view.

@@ -60,7 +60,7 @@ spec fn Poster.is_on_line(self, point: Trilinear) -> Bool {
 spec fn Poster.is_color_of(self, folded: Folded, color: Color) -> Bool {
   if @is_on_line(folded.point) { return @lines is some(lines) and color == lines.color }
   match @pattern {
-    :checkerboard(checker) => color == checker.color(folded.reflections)
+    :checkerboard(checker) => color == [checker.even, checker.odd][folded.reflections % 2]
     :glass(pieces) => color == shards.color_at(pieces, folded.point)
   }
 }
@@ -118,6 +118,7 @@ pub proof fn spots_one_reflection_apart_have_opposite_colors(
 
   claim poster.sample(here) is :painted(one)
     and poster.sample(there) is :painted(other)
+    and one != other
     and poster.pattern is :checkerboard(checker)
     and ((one, other) == (checker.even, checker.odd) or (other, one) == (checker.even, checker.odd))
     and if checker == Checker {} { paint.are_negatives(one, other) }
@@ -203,6 +204,21 @@ fn encode(pixels: [Pixel], border: Color) -> Band {
 
 spec fn Poster.count_over_limit(self, end: Int) -> Int {
   range_list(0, end).count(index => @pixel(index) is :over_limit)
+}
+
+pub proof fn a_checkerboards_colors_keep_the_same_pixels_over_the_limit(
+  poster: Poster,
+  checker: Checker,
+  end: Int,
+) {
+  require poster.pattern is :checkerboard(_)
+
+  spec recolored = Poster { ..poster, pattern: :checkerboard(checker) }
+  claim every index: Int {
+    (recolored.pixel(index) is :over_limit) == (poster.pixel(index) is :over_limit)
+  }
+
+  claim recolored.count_over_limit(end) == poster.count_over_limit(end)
 }
 
 fn Poster.header(self) -> Text { "P6\n{@view.width} {@view.height}\n255\n" }
