@@ -33,4 +33,11 @@ fn main() {
     "{program} 7 3 2 --mirrors white --spotlight --zoom fit",
     lesson.fitted().draw(),
   )
+
+  (black, white) = (colors.rgb(0, 0, 0), colors.rgb(255, 255, 255))
+  compare(
+    "the handout",
+    "{program} 7 3 2 --checkerboard --even black --odd white --border white",
+    Request { ..by_default(7), shards: none, even: black, odd: white, border: white }.draw(),
+  )
 }

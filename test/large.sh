@@ -17,6 +17,12 @@ counted=$(sed -n 's/ pixels exceeded.*//p' report | tr -d ,)
 test "$counted" -gt 0
 test "$(LC_ALL=C tr -cd Z < poster.ppm | wc -c)" -eq $((3 * counted))
 
+# Chosen colors leave that count alone, and just as many pixels have the border's bytes.
+"$PROGRAM" 6 3 2 --checkerboard --even black --odd white --smooth 1 --limit 9 --border '#5a5a5a' \
+  --width 2480 --height 3508 -o poster.ppm 2> recolored
+cmp report recolored
+test "$(LC_ALL=C tr -cd Z < poster.ppm | wc -c)" -eq $((3 * counted))
+
 # Lines and the spotlight leave the count alone, in a moved view too. Those pixels are still "ZZZ",
 # which no blend of black shards and dark blue lines can have in it.
 echo 'black: 1,0,0 0,1,0 0,0,1' > black.txt

@@ -15,3 +15,4 @@ grep -q '^0 pixels exceeded' report
 
 "$PROGRAM" --help | grep -q usage
 "$PROGRAM" --help | grep -q -e '--mirrors white --spotlight --zoom fit'
+"$PROGRAM" --help | grep -q -e '--checkerboard --even black --odd white --border white'
