@@ -29,6 +29,24 @@ It exits with 2 if an argument or the shards are wrong, and with 3 if the poster
 If standard output is a pipe that's closed early, it ends quietly, with 141. Ctrl-C leaves `--out` as
 it was, but may leave a hidden partial file beside it, until the next save to that name.
 
+## The checkerboard's colors
+
+`--checkerboard` paints the triangles in two alternating colors, with no shards. You can choose
+either or both, written as for `--border`: any CSS color that isn't transparent.
+
+- **`--even COLOR`** is for the triangles that take an even number of reflections, the first
+  triangle among them. By default it's a gold, `#f5cd82`.
+- **`--odd COLOR`** is for those that take an odd number. By default it's a blue, `#0a327d`.
+
+Here's a handout in black and white, and a globe for the corridor:
+
+    tmp/main 7 3 2 --checkerboard --even black --odd white --border white -o handout.ppm
+    tmp/main 5 3 2 --checkerboard --even orange --odd teal -o corridor.ppm
+
+Both options need `--checkerboard`. The two colors needn't be each other's negative, but they can't
+be the same, or neighbors wouldn't differ. They're smoothed along an edge, shaded on a globe and
+drawn under `--mirrors`, in any view.
+
 ## The mirrors and the one triangle
 
 These options work together, in all three spaces. The first triangle is the one that all the others
@@ -104,18 +122,19 @@ Proved, with where each proof stops:
 - **The space.** The choice of sphere, plane or disk is exact, for any three corners, and the poster
   gets that space's view.
 - **The options.** The poster gets the corners in the order given, and the size, smoothing, limit,
-  border, choice of checkerboard, lines, spotlight, center, turn and zoom that were asked for.
-  Reading the command line and the shards is only tested. So is the geometry that turns the numbers
-  into a line's reach, a center's place, a rotation and the zoom that fits.
+  border, choice of checkerboard and its colors, lines, spotlight, center, turn and zoom that were
+  asked for. Reading the command line and the shards is only tested. So is the geometry that turns
+  the numbers into a line's reach, a center's place, a rotation and the zoom that fits.
 - **Folding.** It always ends, and stops as soon as the point is in the triangle. It takes no more
   reflections than the limit, and gives up only if that many leave the point outside. Any limit
   that's enough gives the same answer. That the mirrors stand at the angles asked for, and that each
   step is a true reflection, is only tested.
 - **A sample's color.** It's the lines' color if the sample folds to within their reach of a side,
   and that reach is the same for all three sides and every copy. Otherwise it's the shards' color
-  there, or in a checkerboard the color for its number of reflections. Outside a globe or a disk
-  it's the border color. A sample is over the limit exactly when its fold gives up. Finding the
-  point of the space that a sample shows, and the shard that lies at a point, is only tested.
+  there, or in a checkerboard the even or the odd color, as its number of reflections is. Outside a
+  globe or a disk it's the border color. A sample is over the limit exactly when its fold gives up.
+  Finding the point of the space that a sample shows, and the shard that lies at a point, is only
+  tested.
 - **The spotlight.** It picks for dimming just the samples that need a reflection and are within the
   limit, and never one in the first triangle or outside a globe or a disk. That they then keep a
   quarter of their light is only tested.
@@ -123,11 +142,12 @@ Proved, with where each proof stops:
   many reflections, whatever their views. A center and a turn move neither the rim nor a globe's
   shading. That the view slides, turns and magnifies as described is only tested.
 - **The checkerboard.** Two samples that are off the lines, and whose folds differ by one
-  reflection, have colors that are each other's negative, before a globe is shaded. That triangles
-  sharing a side do differ by one is only tested.
+  reflection, have the even color and the odd one, before a globe is shaded. The default two are
+  each other's negative. That the two differ is checked on every run, and that triangles sharing a
+  side do differ by one reflection is only tested.
 - **The limit.** A pixel is over the limit exactly when one of its samples is, and lines and the
-  spotlight never change whether it is. Placing the samples, and shading and averaging them, is only
-  tested.
+  spotlight never change whether it is. A checkerboard's colors change neither that nor the count.
+  Placing the samples, and shading and averaging them, is only tested.
 - **The bytes and the count.** The poster's bytes are a header and then every pixel, once and in
   order, with the border color for each one over the limit. The count that goes to the report is the
   number of those. The words of the header and the report, and passing the bytes on to the file or
@@ -145,7 +165,7 @@ The geometry is in floating point, and is tested against models that share no co
 - For corners up to 1,000, pairs of neighbors are walked up to hundreds of reflections away, and
   have to stay mirror images that are one reflection apart.
 - Whole posters and their counts have to match [test/plain_poster.stet](test/plain_poster.stet) byte
-  for byte: small ones with generated options, and at full size the default one of each space and
-  the view for writing shards.
+  for byte: small ones with generated options, and at full size the default one of each space, the
+  view for writing shards and the handout.
 - Around a center at corner Q, every wedge has to take the right number of reflections at a zoom of
   1000, for a few triangles with corners up to 1,000.
