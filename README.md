@@ -118,36 +118,40 @@ make the arithmetic any finer, but it can enlarge those triangles until their er
 
 ## What's proved, and what's tested
 
-Proved, with where each proof stops:
+Apart from the choice of space, **the geometry is only tested**: where the mirrors stand, that each
+reflection is a true one, how far a point is from each side, how wide the lines are, and which point
+a view puts where. The proofs take those answers as given, so they hold even where rounding makes
+the picture wrong (see "How fine it can draw").
+
+A pixel is the average of a grid of *samples*. To *fold* a sample is to reflect it until it's in the
+first triangle. These are proved:
 - **The space.** The choice of sphere, plane or disk is exact, for any three corners, and the poster
   gets that space's view.
-- **The options.** The poster gets the corners in the order given, and the size, smoothing, limit,
-  border, choice of checkerboard and its colors, lines, spotlight, center, turn and zoom that were
-  asked for. Reading the command line and the shards is only tested. So is the geometry that turns
-  the numbers into a line's reach, a center's place, a rotation and the zoom that fits.
+- **The options.** The poster is set up with the corners in the order given, and the size,
+  smoothing, limit, border, checkerboard and its colors, lines, spotlight, center, turn and numeric
+  zoom that you asked for. Reading the command line, the zoom that `fit` picks, and that the poster
+  gets the shards in your file, are only tested.
 - **Folding.** It always ends, and stops as soon as the point is in the triangle. It takes no more
   reflections than the limit, and gives up only if that many leave the point outside. Any limit
-  that's enough gives the same answer. That the mirrors stand at the angles asked for, and that each
-  step is a true reflection, is only tested.
-- **A sample's color.** It's the lines' color if the sample folds to within their reach of a side,
-  and that reach is the same for all three sides and every copy. Otherwise it's the shards' color
-  there, or in a checkerboard the even or the odd color, as its number of reflections is. Outside a
-  globe or a disk it's the border color. A sample is over the limit exactly when its fold gives up.
-  Finding the point of the space that a sample shows, and the shard that lies at a point, is only
-  tested.
-- **The spotlight.** It picks for dimming just the samples that need a reflection and are within the
-  limit, and never one in the first triangle or outside a globe or a disk. That they then keep a
-  quarter of their light is only tested.
-- **The view.** Two samples that show the same point have the same color before shading, and need as
-  many reflections, whatever their views. A center and a turn move neither the rim nor a globe's
-  shading. That the view slides, turns and magnifies as described is only tested.
-- **The checkerboard.** Two samples that are off the lines, and whose folds differ by one
-  reflection, have the even color and the odd one, before a globe is shaded. The default two are
-  each other's negative. That the two differ is checked on every run, and that triangles sharing a
-  side do differ by one reflection is only tested.
-- **The limit.** A pixel is over the limit exactly when one of its samples is, and lines and the
-  spotlight never change whether it is. A checkerboard's colors change neither that nor the count.
-  Placing the samples, and shading and averaging them, is only tested.
+  that's enough gives the same answer.
+- **A sample's color.** A sample that folds onto a line has the lines' color, whichever copy it's
+  in. Any other has the shards' color where it lands, or in a checkerboard the even or the odd
+  color, by its number of reflections. Outside a globe or a disk it has the border color. That the
+  lines are equally wide on all three sides, and finding the shard at a point, are only tested.
+- **The spotlight.** It picks for dimming exactly the samples that need a reflection and are within
+  the limit, so never the first triangle or the border. That those keep a quarter of their light,
+  and the others all of it, is only tested.
+- **The view.** A view only picks the point that each sample shows. That point alone settles the
+  number of reflections, and the color before shading. At the same magnification, a center and a
+  turn move neither the rim nor a globe's shading. With `--zoom fit`, the center changes the
+  magnification, and so it can move both.
+- **The checkerboard.** If one sample takes one more reflection than another, and neither is on a
+  line, then one has the even color and the other the odd one, before shading. The default two are
+  each other's negative. That your two differ is checked on every run. That triangles sharing a side
+  are one reflection apart is only tested.
+- **The limit.** A pixel is over the limit exactly when folding gives up on one of its samples.
+  Lines, the spotlight and a checkerboard's colors never change which pixels those are. Placing the
+  samples, and shading and averaging them into a pixel's color, are only tested.
 - **The bytes and the count.** The poster's bytes are a header and then every pixel, once and in
   order, with the border color for each one over the limit. The count that goes to the report is the
   number of those. The words of the header and the report, and passing the bytes on to the file or
