@@ -20,6 +20,7 @@ type Rgb { red: u8, green: u8, blue: u8 }
 type Filling = checkerboard | built_in | from_file
 
 const whole_triangle = "#585960: 1,0,0 0,1,0 0,0,1\n"
+const one_file_of_shards = "--shards can only be given once, so put all the layers in one file"
 
 // No two corners are alike, the shards overlap, and some of the triangle is bare. The last is a
 // five-pointed star, which encloses its middle twice.
@@ -322,6 +323,17 @@ test "the poster can't overwrite the shards" with scenarios {
     expect run_command("7 3 2 --shards whole.txt -o ./whole.txt")
       == failure(2, "the poster would overwrite the shards")
     expect read_file("whole.txt") == whole_triangle
+  })
+}
+
+test "a second --shards is refused, and the first file survives" with scenarios {
+  with_tool(() => {
+    write_file("ground.txt", "#414243: 1,0,0 0,1,0 0,0,1\n")
+    write_file("stars.txt", "#78797a: 1,0,0 1,1,0 1,1,1\n")
+    first = "6 3 2 --width 3 --height 2 --smooth 1 --shards ground.txt"
+    rest = each("--shards stars.txt -o ground.txt", "--shards stars.txt", "--shards ground.txt")
+    expect run_command("{first} {rest}") == refusal(one_file_of_shards)
+    expect run_command("{first} --width 2").stdout == "P6\n2 2\n255\n" + "ABC".repeat(4)
   })
 }
 
