@@ -337,6 +337,33 @@ test "a second --shards is refused, and the first file survives" with scenarios 
   })
 }
 
+type FileName = ground | stars | poster
+type FileOption { is_shards: Bool, file: FileName, is_joined: Bool }
+type FileOptions = List<FileOption> where it.size <= 5
+
+test "whatever files are named, no shards are dropped or replaced" (options: FileOptions)
+    with scenarios {
+  words = options.map(option => {
+    name = if option.is_shards { "--shards" } else { "--out" }
+    if option.is_joined { "{name}=./{option.file.name}" } else { "{name} {option.file.name}" }
+  })
+
+  inputs = options.filter(option => option.is_shards).map(option => option.file)
+  out = options.last_where(option => not option.is_shards)?.file
+  is_allowed = inputs.size <= 1 and not inputs.any(file => file == out)
+  with_tool(() => {
+    for file in FileName.all { write_file(file.name, whole_triangle) }
+    ran = run_command("6 3 2 --width 1 --limit 0 --border black {words.join(" ")}")
+    for file in FileName.all {
+      is_replaced = read_file_bytes(file.name) != copy whole_triangle.bytes
+      expect is_replaced == (is_allowed and file == out)
+    }
+
+    expect ran.exit_code == if is_allowed { 0 } else { 2 }
+    expect ran.stdout.is_empty() == (not is_allowed or out is not none)
+  })
+}
+
 test "whatever fails, the file is the old poster or the new one" with scenarios {
   with_tool(() => {
     expect run_command("5 3 2 --width 3 -o poster.ppm").exit_code == 0
