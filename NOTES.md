@@ -17,7 +17,8 @@ Those that rest on geometry hold as far as the arithmetic reaches, which README.
    the even color and the other the odd one, and those are never the same.
 4. A pixel is reflected until it's in the triangle, and never more often than the limit.
 5. Every pixel that exceeds the limit has the border color, and the count is of exactly those.
-6. A run that fails never leaves half a poster at `--out`, and `--out` never replaces my shards.
+6. A run that fails never leaves half a poster at `--out`, and `--out` never replaces a file that I
+   named with `--shards`.
 7. Centering, turning and zooming only move my view. Before shading, a point of the space has the
    same color and needs as many reflections, wherever it's shown.
 8. Lines and the spotlight never change which pixels exceed the limit. Those keep exactly the border

@@ -25,6 +25,9 @@ border color, and are counted on standard error:
     hyperbolic disk, since 1/7 + 1/3 + 1/2 < 1
     318,370 pixels exceeded the limit of 12 reflections
 
+If you repeat an option, its last value wins. But a second `--shards` is refused, even for the same
+file, so put all your layers in one file.
+
 It exits with 2 if an argument or the shards are wrong, and with 3 if the poster can't be written.
 If standard output is a pipe that's closed early, it ends quietly, with 141. Ctrl-C leaves `--out` as
 it was, but may leave a hidden partial file beside it, until the next save to that name.

@@ -255,8 +255,24 @@ fn run(options: Options) {
   print_report(options, over_limit)
 }
 
+fn read_options() -> Options {
+  options = cli.read<Options>("kaleidoscope")
+
+  // `cli` keeps just the last of a repeated option, and if this one were a List, the help would say
+  // that it can be repeated. A value that starts with a dash has to be joined to its option, so
+  // none is counted here.
+  if Env.args().count(word => word.cut('=').0 == "--shards") > 1 {
+    fail cli.invalid(
+      "kaleidoscope",
+      "--shards can only be given once, so put all the layers in one file",
+    )
+  }
+
+  options
+}
+
 fn main() -> u8 {
-  options = cli.read<Options>("kaleidoscope") catch e { return cli.report(e) }
+  options = read_options() catch e { return cli.report(e) }
   run(options) catch failure {
     return match failure {
       :bad_input(message) => io.report(2, "kaleidoscope: {system.unquoted_line(message)}")
