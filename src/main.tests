@@ -297,6 +297,32 @@ test "draws the shards in a file" with scenarios {
   })
 }
 
+test "a comment ends at a bare CR" with scenarios {
+  with_tool(() => {
+    flat = "6 3 2 --smooth 1 --shards s.txt"
+    write_file("s.txt", "// mine\r#414243: 1,0,0 0,1,0 0,0,1\r")
+    expect run_command("{flat} --width 3 --height 2").stdout == "P6\n3 2\n255\n" + "ABC".repeat(6)
+
+    write_file("s.txt", "#414243: 1,0,0 0,1,0 0,0,1 // the ground\r#78797a: 1,0,0 1,1,0 0,0,1\r")
+    rows = [
+      "xyzABCABCABCxyzxyz",
+      "xyzABCxyzxyzABCABC",
+      "ABCABCxyzxyzABCxyz",
+      "xyzxyzABCABCABCxyz",
+    ]
+    expect run_command("{flat} --width 6 --height 4 --zoom 3 --turn 10").stdout
+      == "P6\n6 4\n255\n" + rows.join("")
+  })
+}
+
+test "a message counts a bare CR as a line end, and CRLF as one" with scenarios {
+  with_tool(() => {
+    write_file("s.txt", "// mine\r\nred: 1,0,0 0,1,0 0,0,1\r\r\n// next\nblue: 1,0,0 0,1,0\r")
+    expect run_command("6 3 2 --width 3 --height 2 --smooth 1 --shards s.txt")
+      == failure(2, "line 5 of the shards: a shard needs at least three points")
+  })
+}
+
 test "without smoothing, a checkerboard has only its two colors" with scenarios {
   with_tool(() => {
     expect run_command("6 3 2 --width 8 --checkerboard --smooth 1 -o a").exit_code == 0
