@@ -70,6 +70,37 @@ test "reads comments, blank lines, a Windows file and any CSS color" {
   expect seen("", 1.0, 2.0, 3.0) == paint.ivory
 }
 
+table Line        | text: Str {
+  empty           | ""
+  comment         | "// red: 1,0,0 0,1,0 0,0,1"
+  shard           | "red: 1,0,0 0,1,0 0,0,1"
+  commented_shard | "lime: 1,0,0 1,1,0 0,0,1 // half"
+  wrong           | "blue: 1,0,0 0,1,0"
+}
+
+table LineEnd | text: Str {
+  lf          | "\n"
+  crlf        | "\r\n"
+  cr          | "\r"
+}
+
+test "each line counts once, however the lines end" (lines: List<(Line, LineEnd)>, last: Line) {
+  var text = "", written = List<Line>()
+  for (line, end) in lines {
+    if text.ends_with("\r") and line == :empty and end == :lf { continue }  // That makes a CRLF.
+    text.add(line.text + end.text)
+    written.push(line)
+  }
+
+  text.add(last.text)
+  written.push(last)
+  if written.find(:wrong) is some(index) {
+    expect parse(text) fails BadLine { number, problem: :too_few_points } and number == index + 1
+  } else {
+    expect parse(text) == written.flat_map(line => parse(line.text))
+  }
+}
+
 test "says which line is wrong, and why" {
   (line, problem) = each(
     ("red 1,0,0 0,1,0 0,0,1", Problem.no_colon),
