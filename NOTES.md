@@ -28,6 +28,7 @@ Those that rest on geometry hold as far as the arithmetic reaches, which README.
 10. My checkerboard's colors never change which pixels exceed the limit, or the count.
 11. Without `--even` and `--odd`, every poster has the bytes that it had before there were such
     options.
+12. My shards give the same poster, or the same refusal, whichever line ends they have.
 
 ## Other rules
 - A corner is a whole number from 2 to 2^63 - 1.

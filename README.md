@@ -88,7 +88,8 @@ Then ask how small a triangle's angles can get. This one's add up to less than 1
 ## Your own shards
 
 Write a line for each shard: a CSS color, a colon, and three or more points around its outline.
-Later shards lie on top, and `//` starts a comment.
+Later shards lie on top, and `//` starts a comment. Lines may end in LF, CRLF or a bare CR, in any
+mix.
 
     cat > mine.txt <<END
     midnightblue: 1,0,0 0,1,0 0,0,1    // the whole triangle

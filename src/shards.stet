@@ -44,10 +44,11 @@ fn parse_shard(line: Str) -> Shard {
   Shard { color, outline }
 }
 
-// Skips blank lines, and comments from `//` to the end of a line.
+// Skips blank lines, and comments from `//` to the end of a line, which is an LF, a CRLF or a CR.
 pub fn parse(text: Str) -> List<Shard> {
+  with_lf = text.replace("\r\n", "\n").replace("\r", "\n")
   var shards = List<Shard>()
-  for index, line in text.trim_prefix("\u{feff}").lines() {
+  for index, line in with_lf.trim_prefix("\u{feff}").lines() {
     (content, _) = line.cut_text("//")
     if content.is_blank() { continue }
     shard = parse_shard(content) catch problem { fail BadLine { number: index + 1, problem } }

@@ -34,7 +34,7 @@ pub fn jewels() -> List<Shard> { read_shards(jewels_file.utf8_lossy()) }
 
 pub fn read_shards(text: Str) -> List<Shard> {
   var shards = List<Shard>()
-  for line in text.lines() {
+  for line in text.split_in(ascii_set("\r\n")) {
     (name, some(words)) = line.cut_text("//").0.cut(':') else continue
     points = words.words().map(word => {
       numbers = word.split(',').map(part => part.to_float() else panic("not a number"))
