@@ -4,7 +4,8 @@ import colors
 import random
 import vectors { vec3 }
 import server/scenarios {
-  CommandResult, check_all_or_nothing, read_file, read_file_bytes, run_command, write_file,
+  CommandResult, check_all_or_nothing, read_file, read_file_bytes, run_command, start_command,
+  write_file,
 }
 import /test/plain_poster { Request }
 import /test/tiling { Tiling }
@@ -399,6 +400,26 @@ test "whatever fails, the file is the old poster or the new one" with scenarios 
 
 test "whatever fails, a new file is a whole poster or isn't there" with scenarios {
   with_tool(() => check_all_or_nothing("7 3 2 --width 4 --shards whole.txt -o poster.ppm"))
+}
+
+test "a poster isn't poured into a terminal" with scenarios {
+  with_tool(() => {
+    tool = start_command("7 3 2 --width 4", has_terminal: true)
+    expect tool.wait_for_exit(1s) == 2
+    expect tool.terminal_output().trim()
+      == "kaleidoscope: a poster can't be shown in a terminal, so use -o FILE or > to save it"
+  })
+}
+
+test "in a terminal, a pipe, --out and the help still work" with scenarios {
+  with_tool(() => {
+    (small, poster) = ("6 3 2 --width 1 --shards whole.txt", "P6\n1 1\n255\nXY`")
+    piped = start_command(small, has_piped_output: true, has_terminal: true)
+    expect piped.wait_for_exit(1s) == 0 and piped.stdout() == poster
+    expect run_command("{small} -o a", has_terminal: true).exit_code == 0
+    expect read_file("a") == poster
+    expect run_command("--help", has_terminal: true).stdout.starts_with("usage:")
+  })
 }
 
 test "says when the poster can't be saved" with scenarios {
