@@ -14,6 +14,13 @@ import ./view { Side, View }
 claim never uses files except [files.read, io.save_or_print]
 claim never uses files except [files.read, run]
 
+// Apart from the help, only that call prints, and it prints to a terminal only if `--out` says so.
+claim never uses Stdout except [io.save_or_print, cli.read, cli.report]
+
+claim before io.save_or_print(target, _) {
+  target is not none or Terminal.is_terminal(:output) returned false
+}
+
 type MirrorWidth = F64 where 0.0 < it < 1.0, "has to be above 0 and below 1"
 
 type Magnification = F64 where 0.01 <= it <= 1000.0
