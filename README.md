@@ -29,6 +29,7 @@ If you repeat an option, its last value wins. But a second `--shards` is refused
 file, so put all your layers in one file.
 
 It exits with 2 if an argument or the shards are wrong, and with 3 if the poster can't be written.
+If there's no `--out` and standard output is a terminal, it draws nothing, and exits with 2.
 If standard output is a pipe that's closed early, it ends quietly, with 141. Ctrl-C leaves `--out` as
 it was, but may leave a hidden partial file beside it, until the next save to that name.
 
@@ -164,6 +165,8 @@ first triangle. These are proved:
   of shards. It uses the library's all-or-nothing save, and lets it finish only once the whole
   poster has been drawn. That a failed write is reported, and that the save survives a kill, a power
   cut or a failing disk, is only tested.
+- **The terminal.** Without `--out`, it prints a poster only after finding that standard output
+  isn't a terminal. That a pipe is accepted, and the refusal's words and exit code, are only tested.
 
 The geometry is in floating point, and is tested against models that share no code with it:
 - Folding is compared with [test/tiling.stet](test/tiling.stet) for corners from 2 to 2^63 - 1, up

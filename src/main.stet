@@ -248,6 +248,10 @@ fn run(options: Options) {
     }
   }
 
+  if options.out is none and Terminal.is_terminal(:output) {
+    fail Failure.bad_input("a poster can't be shown in a terminal, so use -o FILE or > to save it")
+  }
+
   poster = options.poster()
   var over_limit = 0
   io.save_or_print(options.out?.path(), add => {
