@@ -545,6 +545,19 @@ test "triangles too fine for the arithmetic are drawn in any view, and not refus
   })
 }
 
+const one_shard = "#414243: 1,0,0 0,1,0 0,0,1\n"
+const two_halves = "#414243: 1,0,0 1,1,0 0,0,1\n#414243: 1,1,0 0,1,0 0,0,1\n"
+
+test "no ivory shows through at a sharp corner" with scenarios {
+  (center, text) = (each("0,1,0", "0,0,1"), each(one_shard, two_halves))
+  view = "--center {center} --zoom 1000 --smooth 1 --width 4 --limit 100000 --border '#2e2e2e'"
+  with_tool(() => {
+    write_file("s.txt", text)
+    expect run_command("5000 5000 5000 {view} --shards s.txt").stdout
+      == "P6\n4 4\n255\n" + "ABC".repeat(16)
+  })
+}
+
 test "refuses numbers that make no triangle" with scenarios {
   with_tool(() => {
     expect run_command("1 3 3") == refusal("P: has to be at least 2")
