@@ -558,6 +558,32 @@ test "no ivory shows through at a sharp corner" with scenarios {
   })
 }
 
+table Sharpness | corner: Int {
+  right         | 2
+  blunt         | 3
+  sharp         | 5000
+  sharper       | 100_000_000
+  sharpest      | Int.max_value()
+}
+
+test "a covered triangle leaves no ivory, in any view" (
+  p: Sharpness,
+  q: Sharpness,
+  r: Sharpness,
+  degrees: Degrees,
+) with scenarios {
+  with_tool(() => {
+    write_file("s.txt", each(one_shard, two_halves).replace("#414243", "black"))
+    picture = "{p.corner} {q.corner} {r.corner} --shards s.txt --border black --width 8 --smooth 1"
+    for center in ["1,0,0", "0,1,0", "0,0,1", "1,1,1"] {
+      for zoom in ["1", "1000", "fit"] {
+        ran = run_command("{picture} --center {center} --zoom {zoom} --turn {degrees}")
+        expect ran.stdout == "P6\n8 8\n255\n" + "\0".repeat(192)
+      }
+    }
+  })
+}
+
 test "refuses numbers that make no triangle" with scenarios {
   with_tool(() => {
     expect run_command("1 3 3") == refusal("P: has to be at least 2")

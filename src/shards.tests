@@ -29,6 +29,59 @@ test "a three-sided shard covers what whole-number geometry says it does" (
   }
 }
 
+fn Point.plus(self, other: Point) -> Text { "{@p + other.p},{@q + other.q},{@r + other.r}" }
+fn Point.text(self) -> Text { "{@p},{@q},{@r}" }
+
+const corners = [Point { p: 1, q: 0, r: 0 }, Point { p: 0, q: 1, r: 0 }, Point { p: 0, q: 0, r: 1 }]
+
+// Each sample is `base` times a huge number, plus a little. So it's on the same side of an edge as
+// `base` is, or if that's in line with the edge, as the little is.
+test "it does so a hair's breadth from any edge or corner" (a: Point, b: Point, c: Point) {
+  shards = parse("red: {a.text()} {b.text()} {c.text()}")
+  for base in [a, b, c, corners[0], corners[1], corners[2], Point { p: 1, q: 1, r: 1 }] {
+    huge = F64(1).ldexp(if corners.has(base) { 300 } else { 49 })
+    for n in 0..27 {
+      little = Point { p: 1 + n % 3, q: 1 + n / 3 % 3, r: 1 + n / 9 }
+      turns = [(a, b), (b, c), (c, a)].map(
+        ((from, to)) => 10_000 * turn(from, to, base) + turn(from, to, little)
+      )
+      if turns.has(0) { continue }
+      is_covered = turns.all(t => t > 0) or turns.all(t => t < 0)
+      (p, q, r) = (huge * F64(base.p), huge * F64(base.q), huge * F64(base.r))
+      point = Trilinear { p: p + F64(little.p), q: q + F64(little.q), r: r + F64(little.r) }
+      expect color_at(shards, point) == if is_covered { red } else { paint.ivory }
+    }
+  }
+}
+
+// Folding can give any of these, since rounding may cancel a distance or overflow it.
+const distances = [0.0, -0.0, 5e-324, 1e-200, 1e-17, 0.1, 1.0, 2.0, 3.0, 1e300, F64.infinity()]
+
+test "shards that cover the triangle hide what's under them, at every point of it" (
+  hub: Point,
+  is_reversed: [Bool; 3],
+) {
+  var mosaic = "", outline = "red:"
+  for i, corner in corners {
+    // Each piece has vertices partway along two of its edges, where its neighbor has none.
+    next = corners[(i + 1) % 3]
+    on_side = corner.plus(Point { p: 2 * next.p, q: 2 * next.q, r: 2 * next.r })
+    var piece = [corner.text(), on_side, next.text(), next.plus(hub), hub.text()]
+    if is_reversed[i] { piece.reverse() }
+    mosaic.add("red: {piece.join(" ")}\n")
+    outline.add(" {corner.text()} {on_side}")
+  }
+
+  for cover in ["red: 1,0,0 0,1,0 0,0,1", "red: 0,0,1 0,1,0 1,0,0", outline[..], mosaic[..]] {
+    shards = parse(mosaic.replace("red", "lime") + cover)
+    for p in distances {
+      for q in distances {
+        expect distances.all(r => color_at(shards, Trilinear { p, q, r }) == red)
+      }
+    }
+  }
+}
+
 test "a shard can have a notch" {
   arrowhead = "red: 1,0,0 0,1,0 1,1,1 0,0,1"
   expect seen(arrowhead, 3.0, 1.0, 1.0) == red
