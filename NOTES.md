@@ -27,8 +27,10 @@ Those that rest on geometry hold as far as the arithmetic reaches, which README.
    first triangle bright.
 10. My checkerboard's colors never change which pixels exceed the limit, or the count.
 11. Without `--even` and `--odd`, every poster has the bytes that it had before there were such
-    options.
+    options, except where rounding then misjudged a shard's edge (rule 13).
 12. My shards give the same poster, or the same refusal, whichever line ends they have.
+13. A color that I covered never shows. So a shard over the whole triangle leaves no ivory, in any
+    view, even beyond the arithmetic's reach.
 
 ## Other rules
 - A corner is a whole number from 2 to 2^63 - 1.
@@ -49,4 +51,6 @@ Those that rest on geometry hold as far as the arithmetic reaches, which README.
 - Where no shard lies, the triangle is ivory. An empty file of shards is allowed.
 - Colors can't be transparent, and a shard's points can't be outside the triangle. Where an outline
   crosses itself, what it encloses twice is left bare.
+- A sample that's exactly on a shard's edge counts as just inside the triangle, and just toward P.
+  A shard's numbers are read to about 16 digits, so `0.1,0.3,0` isn't quite `1,3,0`.
 - The output is always a binary PPM, whatever the file is called, and replaces a file of that name.

@@ -109,7 +109,8 @@ hyperbolic sines. The built-in shards are in [shards/jewels.txt](shards/jewels.t
 Where triangles are narrower than about 1/100,000,000 of the picture, rounding can put a sample in
 the wrong one, so a color or the count can be wrong. That happens as close as that to a disk's rim,
 or beside a very sharp corner, after about 90,000 reflections on a disk and 100 million on a globe.
-Such triangles are drawn like any other, with no warning.
+Such triangles are drawn like any other, with no warning. Even there, shards that cover the triangle
+leave no ivory, since rounding opens no gap along a side, or between shards that meet.
 
 That limit is measured on the picture with P in the middle, at a zoom of 1. Moving the view doesn't
 make the arithmetic any finer, but it can enlarge those triangles until their errors show:
@@ -180,3 +181,6 @@ The geometry is in floating point, and is tested against models that share no co
   view for writing shards and the handout.
 - Around a center at corner Q, every wedge has to take the right number of reflections at a zoom of
   1000, for a few triangles with corners up to 1,000.
+- Which shard a point is in is compared with whole-number geometry, right up to its edges. Shards
+  that cover the triangle have to hide what's under them, on its sides and along their seams, and in
+  views of corners up to 2^63 - 1.

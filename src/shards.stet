@@ -3,11 +3,11 @@
 // Each line of that text is a shard, as in `crimson: 1,0,0 1,1,0 1,1,1`. Its vertices are trilinear
 // coordinates, so the same shards fit any triangle.
 import colors { Color }
-import vectors { Vec2, vec2 }
 import ./mirrors { Trilinear }
 import ./paint { Paint }
+import ./places { Place }
 
-pub type Shard { color: Paint, outline: List<Vec2<F64>> } where outline.size >= 3
+pub type Shard { color: Paint, outline: List<Place> } where outline.size >= 3
 
 pub table Problem | message: Str {
   no_colon        | "expected a color, a colon and some points, as in red: 1,0,0 1,1,0 1,1,1"
@@ -20,14 +20,6 @@ pub table Problem | message: Str {
 
 pub data BadLine { number: Int, problem: Problem }
 
-// Maps the triangle onto a flat one, in a way that keeps straight lines straight in all three
-// spaces. Dividing by the largest coordinate first keeps the sum from overflowing.
-fn flatten(point: Trilinear) -> Vec2<F64> {
-  largest = max(point.p, max(point.q, point.r))
-  (p, q, r) = (point.p / largest, point.q / largest, point.r / largest)
-  vec2(q / (p + q + r), r / (p + q + r))
-}
-
 pub fn parse_point(word: Str) -> Trilinear {
   [some(p), some(q), some(r)] =
     word.split(',').map(part => part.to_float()) else fail Problem.bad_point
@@ -39,7 +31,7 @@ fn parse_shard(line: Str) -> Shard {
   (name, some(points)) = line.cut(':') else fail Problem.no_colon
   named = colors.parse(name.trim()) else fail Problem.unknown_color
   color = Paint.of(named) else fail Problem.transparent
-  outline = points.words().list().map(word => flatten(parse_point(word)))
+  outline = points.words().list().map(word => Place(parse_point(word)))
   if outline.size < 3 { fail Problem.too_few_points }
   Shard { color, outline }
 }
@@ -66,15 +58,16 @@ pub fn built_in() -> List<Shard> {
 }
 
 // A point is inside if a ray from it crosses the outline an odd number of times.
-fn Shard.covers(self, point: Vec2<F64>) -> Bool {
-  var is_inside = false, from = @outline[@outline.size - 1]
-  for to in @outline {
-    if (from.y > point.y) != (to.y > point.y) {
-      is_point_left = (to - from).cross(point - from) > 0.0
-      if is_point_left == (to.y > from.y) { is_inside = not is_inside }
+fn Shard.covers(self, place: Place) -> Bool {
+  var is_inside = false, from = @outline.size - 1, was_below = place.is_below(@outline[from])
+  for to, vertex in @outline {
+    is_below = place.is_below(vertex)
+    if is_below != was_below and place.is_left_of(@outline[from], vertex) == is_below {
+      is_inside = not is_inside
     }
 
     from = to
+    was_below = is_below
   }
 
   is_inside
@@ -82,6 +75,6 @@ fn Shard.covers(self, point: Vec2<F64>) -> Bool {
 
 // The color at a point of the triangle. Later shards lie on top of earlier ones.
 pub fn color_at(shards: [Shard], point: Trilinear) -> Color {
-  flat = flatten(point)
-  shards.last_where(shard => shard.covers(flat))?.color else paint.ivory
+  place = Place(point)
+  shards.last_where(shard => shard.covers(place))?.color else paint.ivory
 }
