@@ -116,11 +116,15 @@ That limit is measured on the picture with P in the middle, at a zoom of 1. Movi
 make the arithmetic any finer, but it can enlarge those triangles until their errors show:
 - **A zoom** of F magnifies the limit too. At 1000, it's 1/100,000 of the picture.
 - **A center at a very sharp corner** of a disk, other than P, brings in triangles from near the
-  rim, and from nearer still if P is sharp too. `100 100 100 --center 0,1,0` is right even at a zoom
-  of 1000. But `1000 1000 1000 --center 0,1,0` has about one sample in 100 in the wrong triangle,
-  and at a zoom of 1000 about half. To look closely at a sharp corner, make it P.
+  rim, and from nearer still if P is sharp too. `100 100 100 --center 0,1,0` is almost exact at a
+  zoom of 1000: as a checkerboard at `--smooth 1`, 10 pixels in a million have their neighbor's
+  color. But `1000 1000 1000 --center 0,1,0` has about one sample in 100 in the wrong triangle, and
+  at a zoom of 1000 about half. To look closely at a sharp corner, make it P.
 - **A center far from a very sharp P** does the same, as `1,1,1` and `--zoom fit` are. On a disk,
-  a sample or two in 100 is wrong when P is a million, and a quarter or more from 100 million.
+  a sample or two in 100 is wrong when P is a million, and a quarter or more from 100 million. For a
+  view centered on `1,1,1`, make the sharp corner Q or R. With `--zoom fit --checkerboard`,
+  `100000000 3 2` is noise over much of its disk, while `3 100000000 2` is the same tiling, and
+  is clean.
 
 ## What's proved, and what's tested
 
