@@ -1,10 +1,7 @@
 # Notes
 
 ## Open questions about the spec
-- May `--even` and `--odd` be the same color? The ticket that added them doesn't list that among its
-  refusals, but SPEC.md says that triangles sharing a side always have opposite colors (rule 3). So
-  for now it's refused. Allowing it would give plain posters that show only the mirrors, as a file
-  with one shard over the whole triangle already does.
+None.
 
 ## Rules that must always hold
 Those that rest on geometry hold as far as the arithmetic reaches, which README.md gives.
@@ -40,15 +37,16 @@ Those that rest on geometry hold as far as the arithmetic reaches, which README.
 - The border color also surrounds a globe or a disk. Those pixels aren't counted.
 - A pixel is the average of `--smooth` by `--smooth` samples, so colors blend along an edge. If any
   sample exceeds the limit, the whole pixel does. Needing exactly the limit doesn't exceed it.
-- A globe is shaded, in a checkerboard and on the lines too. The border color is never shaded, and
-  the spotlight never dims it.
+- A globe is shaded, in a checkerboard, on the lines and on the spotlit triangle too. The border
+  color is never shaded, and the spotlight never dims it.
 - A globe leans unless it's centered, by `--center` or `--zoom fit`. A turn or a zoom by a number
   keeps the lean.
 - At a zoom of 1, a globe or a disk spans 96% of the shorter side. A flat field fills the picture,
   with 196 triangles' worth of area in a square one.
 - A line lies on both sides of its mirror, so it's twice as wide as `--mirror-width` says. It's
   smoothed like a shard, so one that's thinner than the samples' spacing breaks up.
-- Where no shard lies, the triangle is ivory. An empty file of shards is allowed.
+- Where no shard lies, the triangle is ivory. A file with no shards is allowed, with no warning.
+- The time grows with the number of shards, so a large mosaic may be slow.
 - Colors can't be transparent, and a shard's points can't be outside the triangle. Where an outline
   crosses itself, what it encloses twice is left bare.
 - A sample that's exactly on a shard's edge counts as just inside the triangle, and just toward P.

@@ -140,7 +140,7 @@ first triangle. These are proved:
 - **The options.** The poster is set up with the corners in the order given, and the size,
   smoothing, limit, border, checkerboard and its colors, lines, spotlight, center, turn and numeric
   zoom that you asked for. Reading the command line, the zoom that `fit` picks, and that the poster
-  gets the shards in your file, are only tested.
+  gets the shards in your file, whatever its line ends, are only tested.
 - **Folding.** It always ends, and stops as soon as the point is in the triangle. It takes no more
   reflections than the limit, and gives up only if that many leave the point outside. Any limit
   that's enough gives the same answer.
@@ -168,8 +168,8 @@ first triangle. These are proved:
   standard output, are only tested.
 - **Saving.** The program saves no file but `--out`, and only after finding that it isn't the file
   of shards. It uses the library's all-or-nothing save, and lets it finish only once the whole
-  poster has been drawn. That a failed write is reported, and that the save survives a kill, a power
-  cut or a failing disk, is only tested.
+  poster has been drawn. That a second `--shards` is refused, that a failed write is reported, and
+  that the save survives a kill, a power cut or a failing disk, are only tested.
 - **The terminal.** Without `--out`, it prints a poster only after finding that standard output
   isn't a terminal. That a pipe is accepted, and the refusal's words and exit code, are only tested.
 
