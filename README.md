@@ -30,8 +30,8 @@ file, so put all your layers in one file.
 
 It exits with 2 if an argument or the shards are wrong, and with 3 if the poster can't be written.
 If there's no `--out` and standard output is a terminal, it draws nothing, and exits with 2.
-If standard output is a pipe that's closed early, it ends quietly, with 141. Ctrl-C leaves `--out` as
-it was, but may leave a hidden partial file beside it, until the next save to that name.
+If standard output is a pipe that's closed early, it ends quietly, with 141. Ctrl-C leaves `--out`
+as it was, but may leave a hidden partial file beside it, until the next save to that name.
 
 ## The checkerboard's colors
 
