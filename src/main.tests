@@ -31,7 +31,7 @@ const lopsided = """
   seagreen: 8,1,1 1,4,2 4,1,4 4,4,1 1,2,4
   """
 
-fn with_tool(scene: fn()) {
+pub fn with_tool(scene: fn()) {
   scenarios.run(
     main,
     autostart: false,
@@ -68,6 +68,36 @@ fn expect_draws(arguments: Str, request: Request) {
     ran = run_command("{arguments} -o a")
     expect ran.exit_code == 0 and read_file_bytes("a") == expected.file
     expect ran.stderr.contains("\n{expected.over_limit.with_noun("pixel", "pixels")} exceeded")
+  })
+}
+
+// The file of a small picture, which is written with a line for each row and a word for each pixel.
+// That word is its color in hex, such as `0a327d`, or for a gray just one byte of it, such as `2e`.
+pub fn ppm_of(picture: Str) -> Text {
+  rows = picture.lines().map(row => row.words().list())
+  var file = "P6\n{rows[0].size} {rows.size}\n255\n".into_bytes()
+  for row in rows {
+    for word in row {
+      hex = word.repeat(if word.size == 2 { 3 } else { 1 })
+      file.extend(codec.from_hex(hex) else panic("not hex"))
+    }
+  }
+
+  file.into_text() else panic("a command's output is compared as text, so keep bytes under 80")
+}
+
+// A small picture that's all one color.
+pub fn filled(color: Str, width: Int, height: Int) -> Text {
+  List.filled(height, "{color} ".repeat(width)).join("\n")
+}
+
+// The command prints this small picture. It can read `shards_text` from s.txt.
+pub fn expect_prints(arguments: Str, picture: Str, over_limit: Int = 0, shards_text: Str = "") {
+  with_tool(() => {
+    write_file("s.txt", shards_text)
+    ran = run_command(arguments)
+    expect ran.exit_code == 0 and ran.stdout == ppm_of(picture)
+    expect ran.stderr.contains("\n{over_limit.with_noun("pixel", "pixels")} exceeded")
   })
 }
 
@@ -286,7 +316,7 @@ test "pixels over the limit get the border color, and are counted" with scenario
   with_tool(() => {
     expect run_command("3 3 3 --width 3 --height 2 --limit 1 --border '#414243'") == CommandResult {
       ..report("plane, since 1/3 + 1/3 + 1/3 = 1", "6 pixels", "1 reflection"),
-      stdout: "P6\n3 2\n255\n" + "ABC".repeat(6),
+      stdout: ppm_of(filled("414243", 3, 2)),
     }
   })
 }
@@ -300,28 +330,22 @@ test "so are those at the disk's very rim" with scenarios {
 }
 
 test "draws the shards in a file" with scenarios {
-  with_tool(() => {
-    expect run_command("6 3 2 --width 2 --shards whole.txt").stdout
-      == "P6\n2 2\n255\n" + "XY`".repeat(4)
-  })
+  expect_prints("6 3 2 --width 2 --shards whole.txt", filled("585960", 2, 2))
 }
 
 test "a comment ends at a bare CR" with scenarios {
-  with_tool(() => {
-    flat = "6 3 2 --smooth 1 --shards s.txt"
-    write_file("s.txt", "// mine\r#414243: 1,0,0 0,1,0 0,0,1\r")
-    expect run_command("{flat} --width 3 --height 2").stdout == "P6\n3 2\n255\n" + "ABC".repeat(6)
+  flat = "6 3 2 --smooth 1 --shards s.txt"
+  commented = "// mine\r#414243: 1,0,0 0,1,0 0,0,1\r"
+  expect_prints("{flat} --width 3 --height 2", filled("414243", 3, 2), shards_text: commented)
 
-    write_file("s.txt", "#414243: 1,0,0 0,1,0 0,0,1 // the ground\r#78797a: 1,0,0 1,1,0 0,0,1\r")
-    rows = [
-      "xyzABCABCABCxyzxyz",
-      "xyzABCxyzxyzABCABC",
-      "ABCABCxyzxyzABCxyz",
-      "xyzxyzABCABCABCxyz",
-    ]
-    expect run_command("{flat} --width 6 --height 4 --zoom 3 --turn 10").stdout
-      == "P6\n6 4\n255\n" + rows.join("")
-  })
+  layers = "#414243: 1,0,0 0,1,0 0,0,1 // the ground\r#78797a: 1,0,0 1,1,0 0,0,1\r"
+  picture = """
+    78797a 414243 414243 414243 78797a 78797a
+    78797a 414243 78797a 78797a 414243 414243
+    414243 414243 78797a 78797a 414243 78797a
+    78797a 78797a 414243 414243 414243 78797a
+    """
+  expect_prints("{flat} --width 6 --height 4 --zoom 3 --turn 10", picture, shards_text: layers)
 }
 
 test "a message counts a bare CR as a line end, and CRLF as one" with scenarios {
@@ -366,7 +390,7 @@ test "a second --shards is refused, and the first file survives" with scenarios 
     first = "6 3 2 --width 3 --height 2 --smooth 1 --shards ground.txt"
     rest = each("--shards stars.txt -o ground.txt", "--shards stars.txt", "--shards ground.txt")
     expect run_command("{first} {rest}") == refusal(one_file_of_shards)
-    expect run_command("{first} --width 2").stdout == "P6\n2 2\n255\n" + "ABC".repeat(4)
+    expect run_command("{first} --width 2").stdout == ppm_of(filled("414243", 2, 2))
   })
 }
 
@@ -419,7 +443,7 @@ test "a poster isn't poured into a terminal" with scenarios {
 
 test "in a terminal, a pipe, --out and the help still work" with scenarios {
   with_tool(() => {
-    (small, poster) = ("6 3 2 --width 1 --shards whole.txt", "P6\n1 1\n255\nXY`")
+    (small, poster) = ("6 3 2 --width 1 --shards whole.txt", ppm_of("585960"))
     piped = start_command(small, has_piped_output: true, has_terminal: true)
     expect piped.wait_for_exit(1s) == 0 and piped.stdout() == poster
     expect run_command("{small} -o a", has_terminal: true).exit_code == 0
@@ -461,7 +485,7 @@ test "triangles too fine for the arithmetic are drawn in any view, and not refus
   view = "--center {each("0,1,0", "1,1,1")} --zoom {each("fit", "1000")}"
   with_tool(() => {
     expect run_command("{corners} --width 3 --mirrors red --spotlight {view} -o a").exit_code == 0
-    expect read_file_bytes("a")?.size == "P6\n3 3\n255\n".size + 27
+    expect read_file_bytes("a")?.size == ppm_of(filled("00", 3, 3)).size
   })
 }
 
@@ -471,11 +495,7 @@ const two_halves = "#414243: 1,0,0 1,1,0 0,0,1\n#414243: 1,1,0 0,1,0 0,0,1\n"
 test "no ivory shows through at a sharp corner" with scenarios {
   (center, text) = (each("0,1,0", "0,0,1"), each(one_shard, two_halves))
   view = "--center {center} --zoom 1000 --smooth 1 --width 4 --limit 100000 --border '#2e2e2e'"
-  with_tool(() => {
-    write_file("s.txt", text)
-    expect run_command("5000 5000 5000 {view} --shards s.txt").stdout
-      == "P6\n4 4\n255\n" + "ABC".repeat(16)
-  })
+  expect_prints("5000 5000 5000 {view} --shards s.txt", filled("414243", 4, 4), shards_text: text)
 }
 
 table Sharpness | corner: Int {
@@ -498,88 +518,81 @@ test "a covered triangle leaves no ivory, in any view" (
     for center in ["1,0,0", "0,1,0", "0,0,1", "1,1,1"] {
       for zoom in ["1", "1000", "fit"] {
         ran = run_command("{picture} --center {center} --zoom {zoom} --turn {degrees}")
-        expect ran.stdout == "P6\n8 8\n255\n" + "\0".repeat(192)
+        expect ran.stdout == ppm_of(filled("00", 8, 8))
       }
     }
   })
 }
 
-// The owner's own examples. Every pixel is gray, so each is written as one byte.
-fn expect_grays(arguments: Str, rows: List<List<u8>>, over_limit: Int = 0) {
-  with_tool(() => {
-    write_file("two.txt", "#7a7a7a: 1,0,0 0,1,0 0,0,1\n#6f6f6f: 1,0,0 1,1,0 1,1,1 1,0,1\n")
-    (width, height) = (rows[0].size, rows.size)
-    rest = "--shards two.txt --width {width} --height {height} --smooth 1 --border '#2e2e2e'"
-    ran = run_command("{arguments} {rest}")
-    var expected = "P6\n{width} {height}\n255\n".into_bytes()
-    for row in rows { expected.extend(row.flat_map(gray => List.filled(3, gray))) }
-    expect ran.exit_code == 0 and ran.stdout.bytes == expected
-    expect ran.stderr.contains("\n{over_limit} pixels exceeded")
-  })
-}
-
-fn as_letters(picture: Str) -> List<List<u8>> { picture.lines().map(row => copy row.bytes) }
-
-fn as_hex(picture: Str) -> List<List<u8>> {
-  picture.lines().map(row => codec.from_hex(row.replace(" ", "")) else panic("not hex"))
-}
+// The owner's own examples are all in grays.
+const two_grays = "#7a7a7a: 1,0,0 0,1,0 0,0,1\n#6f6f6f: 1,0,0 1,1,0 1,1,1 1,0,1\n"
+const in_grays = "--shards s.txt --smooth 1 --border '#2e2e2e'"
 
 test "wide lines on a flat field" with scenarios {
   picture = """
-    MMozzMMMzzoMM
-    MoMzMzMzMzMoM
-    MzzMzoMozMzzM
-    MzMzMoMoMzMzM
-    MMzooMMMoozMM
-    MMMMMMMMMMMMM
-    MMzooMMMoozMM
-    MzMzMoMoMzMzM
-    MzzMzoMozMzzM
-    MoMzMzMzMzMoM
-    MMozzMMMzzoMM
+    4d 4d 6f 7a 7a 4d 4d 4d 7a 7a 6f 4d 4d
+    4d 6f 4d 7a 4d 7a 4d 7a 4d 7a 4d 6f 4d
+    4d 7a 7a 4d 7a 6f 4d 6f 7a 4d 7a 7a 4d
+    4d 7a 4d 7a 4d 6f 4d 6f 4d 7a 4d 7a 4d
+    4d 4d 7a 6f 6f 4d 4d 4d 6f 6f 7a 4d 4d
+    4d 4d 4d 4d 4d 4d 4d 4d 4d 4d 4d 4d 4d
+    4d 4d 7a 6f 6f 4d 4d 4d 6f 6f 7a 4d 4d
+    4d 7a 4d 7a 4d 6f 4d 6f 4d 7a 4d 7a 4d
+    4d 7a 7a 4d 7a 6f 4d 6f 7a 4d 7a 7a 4d
+    4d 6f 4d 7a 4d 7a 4d 7a 4d 7a 4d 6f 4d
+    4d 4d 6f 7a 7a 4d 4d 4d 7a 7a 6f 4d 4d
     """
-  expect_grays("4 4 2 --mirrors '#4d4d4d' --mirror-width 0.3 --zoom 4", as_letters(picture))
+  lines = "--mirrors '#4d4d4d' --mirror-width 0.3"
+  expect_prints(
+    "4 4 2 --width 13 --height 11 {lines} --zoom 4 {in_grays}",
+    picture,
+    shards_text: two_grays,
+  )
 }
 
 test "the view for writing shards" with scenarios {
   picture = """
-    >>%%%>>>>>888888%8
-    >>>>>>>>>>8888%%88
-    >>88>8>>>>8888%888
-    >888888>>>>8888888
-    88888%88>z>8888888
-    8888888ozz>>%8888>
-    888%8oooozz>>>>>>%
-    888%88888>>>%%%>>>
-    888888888>>>>>>>>>
-    8%888888>>>>>8888>
-    88%88888>%>88888%8
-    >88888%>>>>88%8888
+    3e 3e 25 25 25 3e 3e 3e 3e 3e 38 38 38 38 38 38 25 38
+    3e 3e 3e 3e 3e 3e 3e 3e 3e 3e 38 38 38 38 25 25 38 38
+    3e 3e 38 38 3e 38 3e 3e 3e 3e 38 38 38 38 25 38 38 38
+    3e 38 38 38 38 38 38 3e 3e 3e 3e 38 38 38 38 38 38 38
+    38 38 38 38 38 25 38 38 3e 7a 3e 38 38 38 38 38 38 38
+    38 38 38 38 38 38 38 6f 7a 7a 3e 3e 25 38 38 38 38 3e
+    38 38 38 25 38 6f 6f 6f 6f 7a 7a 3e 3e 3e 3e 3e 3e 25
+    38 38 38 25 38 38 38 38 38 3e 3e 3e 25 25 25 3e 3e 3e
+    38 38 38 38 38 38 38 38 38 3e 3e 3e 3e 3e 3e 3e 3e 3e
+    38 25 38 38 38 38 38 38 3e 3e 3e 3e 3e 38 38 38 38 3e
+    38 38 25 38 38 38 38 38 3e 25 3e 38 38 38 38 38 25 38
+    3e 38 38 38 38 38 25 3e 3e 3e 3e 38 38 25 38 38 38 38
     """
-  expect_grays("7 3 2 --mirrors '#4d4d4d' --spotlight --zoom fit", as_letters(picture))
+  lesson = "--mirrors '#4d4d4d' --spotlight --zoom fit"
+  expect_prints("7 3 2 --width 18 --height 12 {lesson} {in_grays}", picture, shards_text: two_grays)
 }
 
 test "a disk around Q, turned clockwise, up to a limit" with scenarios {
   picture = """
-    ..............
-    ....%%........
-    ...>>>>>8.....
-    ..>8>>%%%%....
-    ...%Mz%8%%>...
-    ..8%MzM>>>>...
-    ..>%8>M%%%%...
-    ..>%%%%.>8....
-    ...>>>>...%...
-    ...>%%8%......
-    ....%%.%......
-    ..............
-    ..............
-    ..............
+    2e 2e 2e 2e 2e 2e 2e 2e 2e 2e 2e 2e 2e 2e
+    2e 2e 2e 2e 25 25 2e 2e 2e 2e 2e 2e 2e 2e
+    2e 2e 2e 3e 3e 3e 3e 3e 38 2e 2e 2e 2e 2e
+    2e 2e 3e 38 3e 3e 25 25 25 25 2e 2e 2e 2e
+    2e 2e 2e 25 4d 7a 25 38 25 25 3e 2e 2e 2e
+    2e 2e 38 25 4d 7a 4d 3e 3e 3e 3e 2e 2e 2e
+    2e 2e 3e 25 38 3e 4d 25 25 25 25 2e 2e 2e
+    2e 2e 3e 25 25 25 25 2e 3e 38 2e 2e 2e 2e
+    2e 2e 2e 3e 3e 3e 3e 2e 2e 2e 25 2e 2e 2e
+    2e 2e 2e 3e 25 25 38 25 2e 2e 2e 2e 2e 2e
+    2e 2e 2e 2e 25 25 2e 25 2e 2e 2e 2e 2e 2e
+    2e 2e 2e 2e 2e 2e 2e 2e 2e 2e 2e 2e 2e 2e
+    2e 2e 2e 2e 2e 2e 2e 2e 2e 2e 2e 2e 2e 2e
+    2e 2e 2e 2e 2e 2e 2e 2e 2e 2e 2e 2e 2e 2e
     """
-  expect_grays(
-    "5 4 3 --mirrors '#4d4d4d' --mirror-width 0.2 --spotlight --center 0,1,0 --turn -30 --limit 3",
-    as_letters(picture),
+  lines = "--mirrors '#4d4d4d' --mirror-width 0.2"
+  view = "--center 0,1,0 --turn -30"
+  expect_prints(
+    "5 4 3 --width 14 --height 14 --limit 3 {lines} --spotlight {view} {in_grays}",
+    picture,
     over_limit: 86,
+    shards_text: two_grays,
   )
 }
 
@@ -596,127 +609,140 @@ test "a centered and turned globe, with its shading" with scenarios {
     2e 2e 0f 1b 1a 0e 0d 17 2e 2e
     2e 2e 2e 1b 1b 0d 1b 2e 2e 2e
     """
-  expect_grays(
-    "4 3 2 --mirrors '#4d4d4d' --mirror-width 0.25 --spotlight --center 1,2,1 --turn 90",
-    as_hex(picture),
+  lines = "--mirrors '#4d4d4d' --mirror-width 0.25"
+  view = "--center 1,2,1 --turn 90"
+  expect_prints(
+    "4 3 2 --width 10 --height 10 {lines} --spotlight {view} {in_grays}",
+    picture,
+    shards_text: two_grays,
   )
 }
 
 test "50 50 50 around its incenter, cut off at the edges" with scenarios {
   picture = """
-    ...8>>>>>>>>>...
-    ..>>>>>>>>z>>>..
-    ..>>>>>>>z>>>8..
-    .>8888>>zz>>>>>.
-    .888888zzz>>>88.
-    .8888ooozz>>888.
-    .888oooozz>>888.
-    .888888zzz>>>8>.
-    .>88888>zz>>>>>.
-    ..>>>>>>>>z>>8..
-    ..>>>>>>>>>>>8..
-    ...>>>>>>>>>>...
+    2e 2e 2e 38 3e 3e 3e 3e 3e 3e 3e 3e 3e 2e 2e 2e
+    2e 2e 3e 3e 3e 3e 3e 3e 3e 3e 7a 3e 3e 3e 2e 2e
+    2e 2e 3e 3e 3e 3e 3e 3e 3e 7a 3e 3e 3e 38 2e 2e
+    2e 3e 38 38 38 38 3e 3e 7a 7a 3e 3e 3e 3e 3e 2e
+    2e 38 38 38 38 38 38 7a 7a 7a 3e 3e 3e 38 38 2e
+    2e 38 38 38 38 6f 6f 6f 7a 7a 3e 3e 38 38 38 2e
+    2e 38 38 38 6f 6f 6f 6f 7a 7a 3e 3e 38 38 38 2e
+    2e 38 38 38 38 38 38 7a 7a 7a 3e 3e 3e 38 3e 2e
+    2e 3e 38 38 38 38 38 3e 7a 7a 3e 3e 3e 3e 3e 2e
+    2e 2e 3e 3e 3e 3e 3e 3e 3e 3e 7a 3e 3e 38 2e 2e
+    2e 2e 3e 3e 3e 3e 3e 3e 3e 3e 3e 3e 3e 38 2e 2e
+    2e 2e 2e 3e 3e 3e 3e 3e 3e 3e 3e 3e 3e 2e 2e 2e
     """
-  expect_grays("50 50 50 --spotlight --center 1,1,1 --zoom 1.25", as_letters(picture))
+  view = "--center 1,1,1 --zoom 1.25"
+  expect_prints(
+    "50 50 50 --width 16 --height 12 --spotlight {view} {in_grays}",
+    picture,
+    shards_text: two_grays,
+  )
 }
 
 test "a flat field, fitted around R" with scenarios {
   picture = """
-    888>>>>8888888
-    8888>>88888888
-    88>>>>88888888
-    >>>>>>>8888888
-    >>>>>>>>888888
-    >>>>>>>>>888>>
-    >>888>>z>>>>>>
-    888888zzz>>>>>
-    88888oozz>>>>>
-    8888oo88>>>>88
-    88888888>>8888
-    8888888>>>>888
+    38 38 38 3e 3e 3e 3e 38 38 38 38 38 38 38
+    38 38 38 38 3e 3e 38 38 38 38 38 38 38 38
+    38 38 3e 3e 3e 3e 38 38 38 38 38 38 38 38
+    3e 3e 3e 3e 3e 3e 3e 38 38 38 38 38 38 38
+    3e 3e 3e 3e 3e 3e 3e 3e 38 38 38 38 38 38
+    3e 3e 3e 3e 3e 3e 3e 3e 3e 38 38 38 3e 3e
+    3e 3e 38 38 38 3e 3e 7a 3e 3e 3e 3e 3e 3e
+    38 38 38 38 38 38 7a 7a 7a 3e 3e 3e 3e 3e
+    38 38 38 38 38 6f 6f 7a 7a 3e 3e 3e 3e 3e
+    38 38 38 38 6f 6f 38 38 3e 3e 3e 3e 38 38
+    38 38 38 38 38 38 38 38 3e 3e 38 38 38 38
+    38 38 38 38 38 38 38 3e 3e 3e 3e 38 38 38
     """
-  expect_grays("6 3 2 --spotlight --center 0,0,1 --zoom fit --turn 20", as_letters(picture))
-}
-
-// The owner's examples of chosen colors. Each pixel is three characters.
-fn expect_checkerboard(arguments: Str, rows: List<Text>, over_limit: Int = 0) {
-  with_tool(() => {
-    (width, height) = (rows[0].size / 3, rows.size)
-    ran = run_command("{arguments} --checkerboard --width {width} --height {height}")
-    expect ran.exit_code == 0 and ran.stdout == "P6\n{width} {height}\n255\n" + rows.join("")
-    expect ran.stderr.contains("\n{over_limit} pixels exceeded")
-  })
+  view = "--center 0,0,1 --zoom fit --turn 20"
+  expect_prints(
+    "6 3 2 --width 14 --height 12 --spotlight {view} {in_grays}",
+    picture,
+    shards_text: two_grays,
+  )
 }
 
 test "chosen colors on a turned and zoomed flat field" with scenarios {
-  rows: List<Text> = [
-    "ABCABCxyzABCABCABC",
-    "ABCxyzABCxyzABCABC",
-    "ABCABCxyzABCxyzABC",
-    "ABCABCABCxyzABCABC",
-  ]
-  chosen = "--even '#414243' --odd '#78797a'"
-  expect_checkerboard("6 3 2 --smooth 1 --zoom 3 --turn 10 {chosen}", rows)
+  picture = """
+    414243 414243 78797a 414243 414243 414243
+    414243 78797a 414243 78797a 414243 414243
+    414243 414243 78797a 414243 78797a 414243
+    414243 414243 414243 78797a 414243 414243
+    """
+  chosen = "--checkerboard --even '#414243' --odd '#78797a'"
+  expect_prints("6 3 2 --width 6 --height 4 --smooth 1 --zoom 3 --turn 10 {chosen}", picture)
 }
 
 test "a chosen even color, with the odd triangles still blue" with scenarios {
-  rows: List<Text> = [
-    "......\n2}\n2}......",
-    "...\n2}ABCABC\n2}...",
-    "\n2}ABC\n2}\n2}\n2}ABC",
-    "ABC\n2}ABCABCABC\n2}",
-    "...ABC\n2}\n2}ABC...",
-    "......ABCABC......",
-  ]
-  chosen = "--even '#414243' --border '#2e2e2e'"
-  expect_checkerboard("7 3 2 --smooth 1 {chosen}", rows)
+  picture = """
+    2e2e2e 2e2e2e 0a327d 0a327d 2e2e2e 2e2e2e
+    2e2e2e 0a327d 414243 414243 0a327d 2e2e2e
+    0a327d 414243 0a327d 0a327d 0a327d 414243
+    414243 0a327d 414243 414243 414243 0a327d
+    2e2e2e 414243 0a327d 0a327d 414243 2e2e2e
+    2e2e2e 2e2e2e 414243 414243 2e2e2e 2e2e2e
+    """
+  chosen = "--checkerboard --even '#414243' --border '#2e2e2e'"
+  expect_prints("7 3 2 --width 6 --height 6 --smooth 1 {chosen}", picture)
 }
 
 test "chosen colors up to a limit" with scenarios {
-  rows: List<Text> = [
-    "..................",
-    "......ABCxyzABC...",
-    "......ABCxyzABC...",
-    "......ABCxyzxyz...",
-    ".........xyz......",
-    "..................",
-  ]
-  chosen = "--even '#78797a' --odd '#414243' --border '#2e2e2e'"
-  expect_checkerboard("5 4 2 --smooth 1 --limit 6 --turn 10 {chosen}", rows, over_limit: 14)
+  picture = """
+    2e2e2e 2e2e2e 2e2e2e 2e2e2e 2e2e2e 2e2e2e
+    2e2e2e 2e2e2e 414243 78797a 414243 2e2e2e
+    2e2e2e 2e2e2e 414243 78797a 414243 2e2e2e
+    2e2e2e 2e2e2e 414243 78797a 78797a 2e2e2e
+    2e2e2e 2e2e2e 2e2e2e 78797a 2e2e2e 2e2e2e
+    2e2e2e 2e2e2e 2e2e2e 2e2e2e 2e2e2e 2e2e2e
+    """
+  chosen = "--checkerboard --even '#78797a' --odd '#414243' --border '#2e2e2e'"
+  expect_prints(
+    "5 4 2 --width 6 --height 6 --smooth 1 --limit 6 --turn 10 {chosen}",
+    picture,
+    over_limit: 14,
+  )
 }
 
 test "chosen colors shaded on a globe" with scenarios {
-  rows: List<Text> = [
-    "......qYB@MZ......",
-    "...O^n|cJqYC[H5...",
-    "BP]y`HKZjDR`XE3%.7",
-    "9EQjS>AO\\:FS.8C$-5",
-    "...2=H2=HI9)>0\"...",
-    "......$-5$-5......",
-  ]
-  chosen = "--even '#506070' --odd '#7e644b' --border '#2e2e2e'"
-  expect_checkerboard("3 3 2 --smooth 1 {chosen}", rows)
+  picture = """
+    2e2e2e 2e2e2e 715942 404d5a 2e2e2e 2e2e2e
+    2e2e2e 4f5e6e 7c634a 715943 5b4835 2e2e2e
+    42505d 796048 4b5a6a 445260 584533 252e37
+    394551 6a533e 414f5c 3a4653 2e3843 242d35
+    2e2e2e 323d48 323d48 493929 3e3022 2e2e2e
+    2e2e2e 2e2e2e 242d35 242d35 2e2e2e 2e2e2e
+    """
+  chosen = "--checkerboard --even '#506070' --odd '#7e644b' --border '#2e2e2e'"
+  expect_prints("3 3 2 --width 6 --height 6 --smooth 1 {chosen}", picture)
 }
 
 test "lines over chosen colors" with scenarios {
-  rows: List<Text> = [
-    "xyz###############",
-    "xyzABCxyzABC######",
-    "###xyz######xyzABC",
-    "###ABCABCABCABCABC",
-    "xyzABCxyzxyz###xyz",
-    "######ABC###ABCxyz",
-  ]
-  chosen = "--even '#414243' --odd '#78797a' --mirrors '#232323'"
-  expect_checkerboard("7 3 2 --smooth 1 --mirror-width 0.15 --zoom fit {chosen}", rows)
+  picture = """
+    78797a 232323 232323 232323 232323 232323
+    78797a 414243 78797a 414243 232323 232323
+    232323 78797a 232323 232323 78797a 414243
+    232323 414243 414243 414243 414243 414243
+    78797a 414243 78797a 78797a 232323 78797a
+    232323 232323 414243 232323 414243 78797a
+    """
+  chosen = "--checkerboard --even '#414243' --odd '#78797a' --mirrors '#232323'"
+  expect_prints(
+    "7 3 2 --width 6 --height 6 --smooth 1 --mirror-width 0.15 --zoom fit {chosen}",
+    picture,
+  )
 }
 
 test "chosen colors smoothed along the edges" with scenarios {
-  rows: List<Text> = [
-    "xyzSTUxyzabc",
-    "mnoSTUABCabc",
-    "mnoabcxyzabc",
-  ]
-  chosen = "--even '#414243' --odd '#78797a'"
-  expect_checkerboard("4 4 2 --smooth 2 --center 1,1,1 --zoom 8 --turn 20 {chosen}", rows)
+  picture = """
+    78797a 535455 78797a 616263
+    6d6e6f 535455 414243 616263
+    6d6e6f 616263 78797a 616263
+    """
+  chosen = "--checkerboard --even '#414243' --odd '#78797a'"
+  expect_prints(
+    "4 4 2 --width 4 --height 3 --smooth 2 --center 1,1,1 --zoom 8 --turn 20 {chosen}",
+    picture,
+  )
 }
