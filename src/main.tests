@@ -1,7 +1,6 @@
 // These tests run the real main on a simulated machine.
 import codec
 import colors
-import random
 import vectors { vec3 }
 import server/scenarios {
   CommandResult, check_all_or_nothing, read_file, read_file_bytes, run_command, start_command,
@@ -14,14 +13,13 @@ type SmallSide = Int where 1 <= it <= 24
 type SmallSmooth = Int where 1 <= it <= 8
 type SmallLimit = Int where 0 <= it <= 60
 type Percent = Int where 1 <= it <= 99
-type Degrees = Int where -720 <= it <= 720
+pub type Degrees = Int where -720 <= it <= 720
 type Weight = Int where 0 <= it <= 9
 type Point { p: Weight, q: Weight, r: Weight } where p + q + r > 0
 type Rgb { red: u8, green: u8, blue: u8 }
 type Filling = checkerboard | built_in | from_file
 
-const whole_triangle = "#585960: 1,0,0 0,1,0 0,0,1\n"
-const one_file_of_shards = "--shards can only be given once, so put all the layers in one file"
+pub const whole_triangle = "#414243: 1,0,0 0,1,0 0,0,1\n"
 
 // No two corners are alike, the shards overlap, and some of the triangle is bare. The last is a
 // five-pointed star, which encloses its middle twice.
@@ -31,43 +29,44 @@ const lopsided = """
   seagreen: 8,1,1 1,4,2 4,1,4 4,4,1 1,2,4
   """
 
-pub fn with_tool(scene: fn()) {
-  scenarios.run(
-    main,
-    autostart: false,
-    files: [
-      ("whole.txt", whole_triangle),
-      ("lopsided.txt", lopsided),
-      ("bad.txt", "\nred: 1,0,0 0,1,0\n"),
-    ],
-    scene,
-  )
+// Runs the scene on a machine whose only file is s.txt, which holds `shards_text`.
+pub fn with_tool(shards_text: Str = whole_triangle, scene: fn()) {
+  scenarios.run(main, autostart: false, files: [("s.txt", shards_text)], scene)
 }
 
-fn failure(exit_code: Int, message: Str) -> CommandResult {
+pub fn failure(exit_code: Int, message: Str) -> CommandResult {
   CommandResult { exit_code, stderr: "kaleidoscope: {message}\n" }
 }
 
-fn refusal(message: Str) -> CommandResult { failure(2, "{message} (see --help)") }
+pub fn refusal(message: Str) -> CommandResult { failure(2, "{message} (see --help)") }
 
-// The command line is refused, and nothing is printed or saved.
-pub fn expect_refuses(arguments: Str, message: Str) {
-  with_tool(() => {
-    expect run_command(arguments) == refusal(message)
-    expect run_command("{arguments} -o a") == refusal(message) and read_file("a") is none
+// The command ends in this way whether it would print or save, and changes no file.
+pub fn expect_fails(arguments: Str, expected: CommandResult, shards_text: Str = whole_triangle) {
+  with_tool(shards_text, () => {
+    expect run_command(arguments) == expected
+    expect run_command("{arguments} -o a") == expected
+    expect read_file("a") is none and read_file("s.txt") == shards_text
   })
 }
+
+// The command line is refused with this message.
+pub fn expect_refuses(arguments: Str, message: Str) { expect_fails(arguments, refusal(message)) }
 
 fn report(space: Str, pixels: Str = "0 pixels", limit: Str = "1,000 reflections") -> CommandResult {
   CommandResult { stderr: "{space}\n{pixels} exceeded the limit of {limit}\n" }
 }
 
-fn expect_draws(arguments: Str, request: Request) {
+fn has_count(ran: CommandResult, over_limit: Int) -> Bool {
+  ran.stderr.contains("\n{over_limit.with_noun("pixel", "pixels")} exceeded")
+}
+
+// The command saves the poster that the model draws, and reports the model's count.
+pub fn expect_draws(arguments: Str, request: Request, shards_text: Str = whole_triangle) {
   expected = request.draw()
-  with_tool(() => {
+  with_tool(shards_text, () => {
     ran = run_command("{arguments} -o a")
     expect ran.exit_code == 0 and read_file_bytes("a") == expected.file
-    expect ran.stderr.contains("\n{expected.over_limit.with_noun("pixel", "pixels")} exceeded")
+    expect has_count(ran, expected.over_limit)
   })
 }
 
@@ -91,13 +90,17 @@ pub fn filled(color: Str, width: Int, height: Int) -> Text {
   List.filled(height, "{color} ".repeat(width)).join("\n")
 }
 
-// The command prints this small picture. It can read `shards_text` from s.txt.
-pub fn expect_prints(arguments: Str, picture: Str, over_limit: Int = 0, shards_text: Str = "") {
-  with_tool(() => {
-    write_file("s.txt", shards_text)
+// The command prints this small picture, and reports this count.
+pub fn expect_prints(
+  arguments: Str,
+  picture: Str,
+  over_limit: Int = 0,
+  shards_text: Str = whole_triangle,
+) {
+  with_tool(shards_text, () => {
     ran = run_command(arguments)
     expect ran.exit_code == 0 and ran.stdout == ppm_of(picture)
-    expect ran.stderr.contains("\n{over_limit.with_noun("pixel", "pixels")} exceeded")
+    expect has_count(ran, over_limit)
   })
 }
 
@@ -112,12 +115,12 @@ test "draws the model's poster, byte for byte, whatever the options" (
   (option, pieces): (Str, List<plain_poster.Shard>?) = match filling {
     :checkerboard => ("--checkerboard", none)
     :built_in => ("", plain_poster.jewels())
-    :from_file => ("--shards lopsided.txt", plain_poster.read_shards(lopsided))
+    :from_file => ("--shards s.txt", plain_poster.read_shards(lopsided))
   }
 
   sizes = "--width {width} --height {height} --smooth {smooth} --limit {limit}"
   border = colors.rgb(200, 50, 150)
-  expect_draws("{p} {q} {r} {sizes} --border '#c83296' {option}", Request {
+  request = Request {
     tiling: Tiling(p, q, r),
     shards: pieces,
     width,
@@ -125,7 +128,9 @@ test "draws the model's poster, byte for byte, whatever the options" (
     smooth,
     limit,
     border,
-  })
+  }
+
+  expect_draws("{p} {q} {r} {sizes} --border '#c83296' {option}", request, shards_text: lopsided)
 }
 
 test "draws the model's poster by default, in each space and each order of the corners"
@@ -287,22 +292,6 @@ test "any finite turn is as good as what's left after its whole turns" with scen
   })
 }
 
-test "draws the model's poster from a long file of many-sided shards" (seed: u64) with scenarios {
-  var rng = random.new(seed), text = ""
-  for sides in reverse 3..40 {
-    points = List.filled_by(sides, _ => "{rng.float()},{rng.float()},{rng.float()}")
-    text.add("rgb({rng.below(256)} {rng.below(256)} 0): {points.join(" ")}\n")
-  }
-
-  pieces = plain_poster.read_shards(text)
-  expected = Request { tiling: Tiling(5, 4, 3), shards: pieces, width: 16, height: 16 }.draw()
-  with_tool(() => {
-    write_file("long.txt", text)
-    expect run_command("5 4 3 --width 16 --shards long.txt -o a").exit_code == 0
-    expect read_file_bytes("a") == expected.file
-  })
-}
-
 test "names the space, and says why" with scenarios {
   with_tool(() => {
     expect run_command("5 3 2 --width 4 -o a") == report("sphere, since 1/5 + 1/3 + 1/2 > 1")
@@ -329,95 +318,12 @@ test "so are those at the disk's very rim" with scenarios {
   })
 }
 
-test "draws the shards in a file" with scenarios {
-  expect_prints("6 3 2 --width 2 --shards whole.txt", filled("585960", 2, 2))
-}
-
-test "a comment ends at a bare CR" with scenarios {
-  flat = "6 3 2 --smooth 1 --shards s.txt"
-  commented = "// mine\r#414243: 1,0,0 0,1,0 0,0,1\r"
-  expect_prints("{flat} --width 3 --height 2", filled("414243", 3, 2), shards_text: commented)
-
-  layers = "#414243: 1,0,0 0,1,0 0,0,1 // the ground\r#78797a: 1,0,0 1,1,0 0,0,1\r"
-  picture = """
-    78797a 414243 414243 414243 78797a 78797a
-    78797a 414243 78797a 78797a 414243 414243
-    414243 414243 78797a 78797a 414243 78797a
-    78797a 78797a 414243 414243 414243 78797a
-    """
-  expect_prints("{flat} --width 6 --height 4 --zoom 3 --turn 10", picture, shards_text: layers)
-}
-
-test "a message counts a bare CR as a line end, and CRLF as one" with scenarios {
-  with_tool(() => {
-    write_file("s.txt", "// mine\r\nred: 1,0,0 0,1,0 0,0,1\r\r\n// next\nblue: 1,0,0 0,1,0\r")
-    expect run_command("6 3 2 --width 3 --height 2 --smooth 1 --shards s.txt")
-      == failure(2, "line 5 of the shards: a shard needs at least three points")
-  })
-}
-
 test "without smoothing, a checkerboard has only its two colors" with scenarios {
   with_tool(() => {
     expect run_command("6 3 2 --width 8 --checkerboard --smooth 1 -o a").exit_code == 0
     file = read_file_bytes("a") else panic("nothing was saved")
     seen = Set.of(file.last_items(8 * 8 * 3).chunks(3).map(rgb => codec.hex(rgb)))
     expect seen.keys().sorted() == ["0a327d", "f5cd82"]
-  })
-}
-
-test "refuses shards that it can't use, and saves nothing" with scenarios {
-  with_tool(() => {
-    expect run_command("7 3 2 --shards bad.txt -o a")
-      == failure(2, "line 2 of the shards: a shard needs at least three points")
-    expect run_command("7 3 2 --shards gone.txt -o a")
-      == failure(2, "couldn't read the shards: \"gone.txt\": no such file or folder")
-    expect read_file("a") is none
-  })
-}
-
-test "the poster can't overwrite the shards" with scenarios {
-  with_tool(() => {
-    expect run_command("7 3 2 --shards whole.txt -o ./whole.txt")
-      == failure(2, "the poster would overwrite the shards")
-    expect read_file("whole.txt") == whole_triangle
-  })
-}
-
-test "a second --shards is refused, and the first file survives" with scenarios {
-  with_tool(() => {
-    write_file("ground.txt", "#414243: 1,0,0 0,1,0 0,0,1\n")
-    write_file("stars.txt", "#78797a: 1,0,0 1,1,0 1,1,1\n")
-    first = "6 3 2 --width 3 --height 2 --smooth 1 --shards ground.txt"
-    rest = each("--shards stars.txt -o ground.txt", "--shards stars.txt", "--shards ground.txt")
-    expect run_command("{first} {rest}") == refusal(one_file_of_shards)
-    expect run_command("{first} --width 2").stdout == ppm_of(filled("414243", 2, 2))
-  })
-}
-
-type FileName = ground | stars | poster
-type FileOption { is_shards: Bool, file: FileName, is_joined: Bool }
-type FileOptions = List<FileOption> where it.size <= 5
-
-test "whatever files are named, no shards are dropped or replaced" (options: FileOptions)
-    with scenarios {
-  words = options.map(option => {
-    name = if option.is_shards { "--shards" } else { "--out" }
-    if option.is_joined { "{name}=./{option.file.name}" } else { "{name} {option.file.name}" }
-  })
-
-  inputs = options.filter(option => option.is_shards).map(option => option.file)
-  out = options.last_where(option => not option.is_shards)?.file
-  is_allowed = inputs.size <= 1 and not inputs.any(file => file == out)
-  with_tool(() => {
-    for file in FileName.all { write_file(file.name, whole_triangle) }
-    ran = run_command("6 3 2 --width 1 --limit 0 --border black {words.join(" ")}")
-    for file in FileName.all {
-      is_replaced = read_file_bytes(file.name) != copy whole_triangle.bytes
-      expect is_replaced == (is_allowed and file == out)
-    }
-
-    expect ran.exit_code == if is_allowed { 0 } else { 2 }
-    expect ran.stdout.is_empty() == (not is_allowed or out is not none)
   })
 }
 
@@ -429,7 +335,7 @@ test "whatever fails, the file is the old poster or the new one" with scenarios 
 }
 
 test "whatever fails, a new file is a whole poster or isn't there" with scenarios {
-  with_tool(() => check_all_or_nothing("7 3 2 --width 4 --shards whole.txt -o poster.ppm"))
+  with_tool(() => check_all_or_nothing("7 3 2 --width 4 --shards s.txt -o poster.ppm"))
 }
 
 test "a poster isn't poured into a terminal" with scenarios {
@@ -443,7 +349,7 @@ test "a poster isn't poured into a terminal" with scenarios {
 
 test "in a terminal, a pipe, --out and the help still work" with scenarios {
   with_tool(() => {
-    (small, poster) = ("6 3 2 --width 1 --shards whole.txt", ppm_of("585960"))
+    (small, poster) = ("6 3 2 --width 1 --shards s.txt", ppm_of("414243"))
     piped = start_command(small, has_piped_output: true, has_terminal: true)
     expect piped.wait_for_exit(1s) == 0 and piped.stdout() == poster
     expect run_command("{small} -o a", has_terminal: true).exit_code == 0
@@ -486,41 +392,6 @@ test "triangles too fine for the arithmetic are drawn in any view, and not refus
   with_tool(() => {
     expect run_command("{corners} --width 3 --mirrors red --spotlight {view} -o a").exit_code == 0
     expect read_file_bytes("a")?.size == ppm_of(filled("00", 3, 3)).size
-  })
-}
-
-const one_shard = "#414243: 1,0,0 0,1,0 0,0,1\n"
-const two_halves = "#414243: 1,0,0 1,1,0 0,0,1\n#414243: 1,1,0 0,1,0 0,0,1\n"
-
-test "no ivory shows through at a sharp corner" with scenarios {
-  (center, text) = (each("0,1,0", "0,0,1"), each(one_shard, two_halves))
-  view = "--center {center} --zoom 1000 --smooth 1 --width 4 --limit 100000 --border '#2e2e2e'"
-  expect_prints("5000 5000 5000 {view} --shards s.txt", filled("414243", 4, 4), shards_text: text)
-}
-
-table Sharpness | corner: Int {
-  right         | 2
-  blunt         | 3
-  sharp         | 5000
-  sharper       | 100_000_000
-  sharpest      | Int.max_value()
-}
-
-test "a covered triangle leaves no ivory, in any view" (
-  p: Sharpness,
-  q: Sharpness,
-  r: Sharpness,
-  degrees: Degrees,
-) with scenarios {
-  with_tool(() => {
-    write_file("s.txt", each(one_shard, two_halves).replace("#414243", "black"))
-    picture = "{p.corner} {q.corner} {r.corner} --shards s.txt --border black --width 8 --smooth 1"
-    for center in ["1,0,0", "0,1,0", "0,0,1", "1,1,1"] {
-      for zoom in ["1", "1000", "fit"] {
-        ran = run_command("{picture} --center {center} --zoom {zoom} --turn {degrees}")
-        expect ran.stdout == ppm_of(filled("00", 8, 8))
-      }
-    }
   })
 }
 

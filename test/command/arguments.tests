@@ -1,6 +1,13 @@
-// Which command lines are refused, and with what words.
+// How the command line is read, and the words that a wrong one is refused with.
 import server/scenarios
-import /src/main { expect_refuses }
+import /src/main { expect_prints, expect_refuses, filled }
+
+test "a repeated option's last value wins" with scenarios {
+  expect_prints(
+    "6 3 2 --width 3 --height 2 --smooth 1 --shards s.txt --width 2",
+    filled("414243", 2, 2),
+  )
+}
 
 test "refuses numbers that make no triangle" with scenarios {
   expect_refuses("1 3 3", "P: has to be at least 2")
@@ -45,7 +52,7 @@ test "refuses a checkerboard's colors without a checkerboard" with scenarios {
     ("--even black --odd white", "--even needs --checkerboard"),
     ("--even '#f5cd82'", "--even needs --checkerboard"),
     ("--odd white", "--odd needs --checkerboard"),
-    ("--odd white --shards whole.txt", "--odd needs --checkerboard"),
+    ("--odd white --shards s.txt", "--odd needs --checkerboard"),
   )
   expect_refuses("7 3 2 {options}", message)
 }
@@ -61,7 +68,7 @@ test "refuses one color for all of a checkerboard, however it comes about" with 
 }
 
 test "refuses shards or a spotlight on a checkerboard" with scenarios {
-  expect_refuses("7 3 2 --shards whole.txt --checkerboard", "a checkerboard has no shards")
+  expect_refuses("7 3 2 --shards s.txt --checkerboard", "a checkerboard has no shards")
   expect_refuses(
     "7 3 2 --checkerboard --spotlight",
     "--spotlight can't be used with --checkerboard",
