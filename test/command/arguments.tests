@@ -97,3 +97,16 @@ test "refuses a center that a shard couldn't have" with scenarios {
     "--center must be three numbers, such as 2,1,0.5, that aren't negative or all 0",
   )
 }
+
+test "of two wrong options, the same one is reported in either order" with scenarios {
+  same = "--checkerboard --even red --odd red"
+  (reported, other, message) = each(
+    ("--shards s.txt", same, "a checkerboard has no shards"),
+    ("--even red", "--odd red", "--even needs --checkerboard"),
+    (same, "--mirror-width 0.5", "--even and --odd can't be the same color"),
+    (same, "--spotlight", "--even and --odd can't be the same color"),
+    ("--mirror-width 0.5", "--shards s.txt --shards s.txt", "--mirror-width needs --mirrors"),
+  )
+  expect_refuses("7 3 2 {reported} {other}", message)
+  expect_refuses("7 3 2 {other} {reported}", message)
+}

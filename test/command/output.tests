@@ -2,7 +2,7 @@
 import server/scenarios {
   CommandResult, check_all_or_nothing, read_file, run_command, start_command,
 }
-import /src/main { failure, filled, ppm_of, with_tool }
+import /src/main { expect_prints, failure, filled, ppm_of, with_tool }
 
 fn report(space: Str, pixels: Str = "0 pixels", limit: Str = "1,000 reflections") -> CommandResult {
   CommandResult { stderr: "{space}\n{pixels} exceeded the limit of {limit}\n" }
@@ -12,6 +12,7 @@ test "names the space, and says why" with scenarios {
   with_tool(() => {
     expect run_command("5 3 2 --width 4 -o a") == report("sphere, since 1/5 + 1/3 + 1/2 > 1")
     expect run_command("6 3 2 --width 4 -o a") == report("plane, since 1/6 + 1/3 + 1/2 = 1")
+    expect run_command("2 3 6 --width 4 -o a") == report("plane, since 1/2 + 1/3 + 1/6 = 1")
     expect run_command("7 3 2 --width 4 -o a")
       == report("hyperbolic disk, since 1/7 + 1/3 + 1/2 < 1")
   })
@@ -22,6 +23,8 @@ test "a corner can be as large as 2^63 - 1" with scenarios {
     expect run_command("2 2 9223372036854775807 --width 1 -o a")
       == report("sphere, since 1/2 + 1/2 + 1/9223372036854775807 > 1", "1 pixel")
   })
+
+  expect_prints("2 2 9223372036854775807 --width 1 --border '#2e2e2e'", "2e", over_limit: 1)
 }
 
 test "pixels over the limit get the border color, and are counted" with scenarios {
@@ -59,9 +62,9 @@ test "says when the poster can't be saved" with scenarios {
   })
 }
 
-test "a poster isn't poured into a terminal" with scenarios {
+test "a terminal is refused a poster, before any shards are read" with scenarios {
   with_tool(() => {
-    tool = start_command("7 3 2 --width 4", has_terminal: true)
+    tool = start_command("7 3 2 --width 4 {each("", "--shards gone.txt")}", has_terminal: true)
     expect tool.wait_for_exit(1s) == 2
     expect tool.terminal_output().trim()
       == "kaleidoscope: a poster can't be shown in a terminal, so use -o FILE or > to save it"

@@ -12,6 +12,54 @@ test "draws the shards in a file" with scenarios {
   expect_prints("6 3 2 --width 2 --shards s.txt", filled("414243", 2, 2))
 }
 
+test "shards are smoothed and shaded on a turned globe" with scenarios {
+  picture = """
+    4a4540 72695f 746a61 6b6259 474652 333235
+    656062 3f4f7b 6d6769 6e655c 38415e 343544
+    645e61 4c5372 6c6561 686057 56504c 423e3c
+    625a51 685f57 655d54 5d554d 4f4841 3d3836
+    4e4741 454450 4a474b 4d463f 37363c 21273b
+    343230 2c2f3f 242b41 3d3832 383431 2f2f30
+    """
+  expect_prints(
+    "2 3 4 --shards s.txt --width 6 --height 6 --turn 40 --zoom 1.2 --border '#2e2e2e'",
+    picture,
+    shards_text: "#7a7066: 1,0,0 0,1,0 0,0,1\n#40507c: 1,0,0 1,1,0 1,1,1 1,0,1\n",
+  )
+}
+
+test "the shard below shows through the middle of a star" with scenarios {
+  picture = """
+    2e 2e 41 41 41 41 41 41 41 41 41 41 41 41 41 41 41 41 41 2e
+    2e 41 41 41 41 41 41 41 41 41 41 41 41 41 41 41 41 41 41 41
+    2e 41 41 41 41 41 41 41 41 41 41 41 41 7a 41 41 41 41 41 41
+    41 41 41 41 41 41 41 41 41 41 41 41 7a 7a 41 41 41 41 41 41
+    41 41 41 41 41 41 41 41 41 41 41 7a 7a 41 41 41 41 41 41 41
+    41 41 41 41 41 41 41 41 41 7a 7a 7a 7a 41 41 41 41 41 41 41
+    41 41 41 41 7a 7a 41 41 7a 7a 7a 7a 7a 41 41 41 41 41 41 41
+    41 41 41 41 41 7a 7a 41 7a 7a 7a 7a 41 41 41 41 41 41 41 41
+    41 41 41 41 41 41 41 41 41 41 7a 7a 41 41 41 41 41 41 41 41
+    41 41 41 41 7a 7a 41 41 41 41 41 41 41 41 41 41 41 41 41 41
+    41 41 41 7a 7a 7a 41 41 41 41 41 7a 7a 7a 41 41 41 41 41 41
+    41 7a 7a 7a 7a 7a 41 41 41 41 41 7a 7a 7a 7a 7a 41 41 41 41
+    7a 7a 7a 7a 7a 7a 7a 41 41 41 41 7a 7a 7a 7a 7a 7a 7a 41 41
+    7a 7a 7a 7a 7a 7a 7a 41 41 41 7a 7a 7a 7a 41 41 41 41 41 41
+    7a 7a 7a 7a 7a 7a 7a 41 7a 7a 41 41 41 41 41 41 41 41 41 41
+    7a 41 41 41 41 41 41 41 7a 7a 41 41 41 41 41 41 41 41 41 41
+    41 41 41 41 41 41 41 41 7a 41 41 41 41 41 41 41 41 41 41 41
+    41 41 41 41 41 41 41 41 41 41 41 41 41 41 41 41 41 41 41 41
+    41 41 41 41 41 41 41 41 41 41 41 41 41 41 41 41 41 41 41 41
+    41 41 41 41 41 41 41 41 41 41 41 41 41 41 41 41 41 41 41 41
+    """
+  view = "--width 20 --height 20 --center 1,1,1 --zoom 7"
+  expect_prints(
+    "4 4 4 --shards s.txt --smooth 1 --limit 0 --border '#2e2e2e' {view}",
+    picture,
+    over_limit: 5,
+    shards_text: "#414141: 1,0,0 0,1,0 0,0,1\n#7a7a7a: 8,1,1 1,4,2 4,1,4 4,4,1 1,2,4\n",
+  )
+}
+
 test "draws the model's poster from a long file of many-sided shards" (seed: u64) with scenarios {
   var rng = random.new(seed), text = ""
   for sides in reverse 3..40 {
@@ -64,6 +112,15 @@ test "the poster can't overwrite the shards" with scenarios {
     expect run_command("7 3 2 --shards s.txt -o ./s.txt")
       == failure(2, "the poster would overwrite the shards")
     expect read_file("s.txt") == whole_triangle
+  })
+}
+
+test "wrong shards are reported before a poster that would overwrite them" with scenarios {
+  wrong = whole_triangle + "blue: 1,0,0 0,1,0\n"
+  with_tool(wrong, () => {
+    expect run_command("7 3 2 --width 2 --shards s.txt -o s.txt")
+      == failure(2, "line 2 of the shards: a shard needs at least three points")
+    expect read_file("s.txt") == wrong
   })
 }
 
