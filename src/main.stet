@@ -6,7 +6,7 @@ import system
 import ./mirrors { Limit, Mirrors, Trilinear }
 import ./paint { Checker, Paint }
 import ./poster { Lines, Pattern, Poster }
-import ./shards
+import ./shards { Shard }
 import ./space { Corner, Corners }
 import ./view { Side, View }
 
@@ -114,13 +114,11 @@ type Failure = bad_input(Text) | write_failed(Text)
 
 fn write_failure(cause: io.Error) -> Failure { :write_failed("couldn't write the poster: {cause}") }
 
-fn read_shards(file: Path) -> Pattern {
+fn read_shards(file: Path) -> List<Shard> {
   text = io.read_text(file) catch e { fail Failure.bad_input("couldn't read the shards: {e}") }
-  pieces = shards.parse(text) catch bad {
+  shards.parse(text) catch bad {
     fail Failure.bad_input("line {bad.number} of the shards: {bad.problem.message}")
   }
-
-  :glass(pieces)
 }
 
 fn Options.pattern(self) -> Pattern {
@@ -128,15 +126,7 @@ fn Options.pattern(self) -> Pattern {
     return :checkerboard(Checker { even: @even else paint.gold, odd: @odd else paint.blue })
   }
 
-  file = @shards else return :glass(shards.built_in())
-  pattern = read_shards(file.path())
-  out = @out else return pattern
-  is_same = io.is_same_file(file.path(), out.path()) catch e { fail write_failure(e) }
-  if is_same {
-    fail Failure.bad_input("the poster would overwrite the shards")
-  }
-
-  pattern
+  :glass(if @shards is some(file) { read_shards(file.path()) } else { shards.built_in() })
 }
 
 fn Options.lines(self) -> Lines? {
@@ -252,7 +242,15 @@ fn run(options: Options) {
     fail Failure.bad_input("a poster can't be shown in a terminal, so use -o FILE or > to save it")
   }
 
+  // This reads the shards, so a mistake in them is reported before an `--out` that's their file.
   poster = options.poster()
+  if options.shards is some(file) and options.out is some(out) {
+    is_same = io.is_same_file(file.path(), out.path()) catch e { fail write_failure(e) }
+    if is_same {
+      fail Failure.bad_input("the poster would overwrite the shards")
+    }
+  }
+
   var over_limit = 0
   io.save_or_print(options.out?.path(), add => {
     // The file is replaced if this succeeds, so it mustn't hide a failure halfway through.
