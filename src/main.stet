@@ -4,7 +4,7 @@ import colors
 import io
 import system
 import ./mirrors { Limit, Mirrors, Trilinear }
-import ./paint { Checker, Paint }
+import ./paint { Paint }
 import ./poster { Lines, Pattern, Poster }
 import ./shards { Shard }
 import ./space { Corner, Corners }
@@ -88,7 +88,7 @@ data Options {
     not checkerboard or shards is none, "a checkerboard has no shards",
     even is none or checkerboard, "--even needs --checkerboard",
     odd is none or checkerboard, "--odd needs --checkerboard",
-    (even else paint.gold) != (odd else paint.blue), "--even and --odd can't be the same color",
+    paint.choose_checker(even, odd) is not none, "--even and --odd can't be the same color",
     mirror_width is none or mirrors is not none, "--mirror-width needs --mirrors",
     not checkerboard or not spotlight, "--spotlight can't be used with --checkerboard"
 
@@ -123,7 +123,8 @@ fn read_shards(file: Path) -> List<Shard> {
 
 fn Options.pattern(self) -> Pattern {
   if @checkerboard {
-    return :checkerboard(Checker { even: @even else paint.gold, odd: @odd else paint.blue })
+    checker = paint.choose_checker(@even, @odd) else panic("Options refuses those colors")
+    return :checkerboard(checker)
   }
 
   :glass(if @shards is some(file) { read_shards(file.path()) } else { shards.built_in() })

@@ -10,11 +10,21 @@ pub const blue = colors.rgb(10, 50, 125)
 pub const ivory = colors.rgb(250, 243, 224)
 pub const charcoal = colors.rgb(20, 18, 26)
 
-// A checkerboard's colors, for the triangles that take an even or an odd number of reflections.
-pub data Checker { even: Paint = gold, odd: Paint = blue } where even != odd
+// The colors of the triangles that take an even and an odd number of reflections.
+pub data ColorPair { even: Paint, odd: Paint }
+
+// A checkerboard's colors. Neighbors have to differ.
+pub type Checker = ColorPair where it.even != it.odd
+
+pub const default_checker: Checker = ColorPair { even: gold, odd: blue }
+
+// Each color that isn't chosen is the default's. Returns none if the two make no checkerboard.
+pub fn choose_checker(even: Paint?, odd: Paint?) -> Checker? {
+  Checker.of(ColorPair { even: even else default_checker.even, odd: odd else default_checker.odd })
+}
 
 // The color of the triangle that is this many reflections from the first.
-pub fn Checker.color(self, reflections: Int) -> Color {
+pub fn ColorPair.color(self, reflections: Int) -> Color {
   if reflections % 2 == 0 { @even } else { @odd }
 }
 
@@ -27,7 +37,7 @@ pub spec fn are_negatives(one: Color, other: Color) -> Bool {
 pub proof fn by_default_one_reflection_gives_the_negative(reflections: Int) {
   require 0 <= reflections < Int.max_value()
 
-  claim are_negatives(Checker {}.color(reflections), Checker {}.color(reflections + 1))
+  claim are_negatives(default_checker.color(reflections), default_checker.color(reflections + 1))
 }
 
 const channel_light: List<F64> = List.filled_by(256, n => colors.srgb_to_linear(F64(n) / 255.0))

@@ -121,7 +121,7 @@ pub proof fn spots_one_reflection_apart_have_opposite_colors(
     and one != other
     and poster.pattern is :checkerboard(checker)
     and ((one, other) == (checker.even, checker.odd) or (other, one) == (checker.even, checker.odd))
-    and if checker == Checker {} { paint.are_negatives(one, other) }
+    and if checker == paint.default_checker { paint.are_negatives(one, other) }
 }
 
 pub proof fn a_point_looks_the_same_wherever_it_is_shown(

@@ -12,7 +12,7 @@ fn checkerboard(corners: Corners, width: Int, height: Int, limit: Limit = 1000) 
   Poster {
     view,
     mirrors: Mirrors(corners),
-    pattern: :checkerboard(Checker {}),
+    pattern: :checkerboard(paint.default_checker),
     limit,
     border: green,
     smooth: 1,
