@@ -3,11 +3,12 @@ import cli
 import colors
 import io
 import system
-import ./mirrors { Limit, Mirrors, Trilinear }
+import ./mirrors { Limit, Mirrors }
 import ./paint { Paint }
 import ./poster { Lines, Pattern, Poster }
 import ./shards { Shard }
 import ./space { Corner, Corners }
+import ./trilinear { Trilinear }
 import ./view { Side, View }
 
 // Only `run` changes a file, and only by a call that saves all or nothing.

@@ -9,10 +9,7 @@
 import math { pi }
 import vectors { Vec2, Vec3, vec2, vec3 }
 import ./space { Corner, Corners, Space }
-
-// A point in trilinear coordinates: its signed distances from the mirrors opposite corners P, Q and
-// R. On the sphere they are the sines of those distances, and on the disk the hyperbolic sines.
-pub data Trilinear { p: F64, q: F64, r: F64 }
+import ./trilinear { Trilinear }
 
 // The center of the triangle's inscribed circle, in proportion.
 pub const incenter = Trilinear { p: 1.0, q: 1.0, r: 1.0 }
@@ -58,8 +55,7 @@ fn altitude(corners: Corners) -> F64 {
 // length of its vector, times `gram_determinant`. No term is negative, so nothing cancels, as it
 // would in z² - x² - y² far out on the disk.
 fn true_to_scale(corners: Corners, proportion: Trilinear) -> Trilinear {
-  largest = max(proportion.p, max(proportion.q, proportion.r))
-  (p, q, r) = (proportion.p / largest, proportion.q / largest, proportion.r / largest)
+  Trilinear { p, q, r } = proportion.normalized()
   (cos_p, cos_q, cos_r) = (cosine(corners.p), cosine(corners.q), cosine(corners.r))
   sum = vec3(p * sine(corners.p), q * sine(corners.q), r * sine(corners.r)).length_squared()
     + 2.0 * q * r * (cos_p + cos_q * cos_r)

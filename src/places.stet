@@ -5,7 +5,7 @@
 // or off one that reaches the side. So a close call is settled by exact arithmetic.
 import math { ExactSum }
 import vectors { Vec2, Vec3, vec2, vec3 }
-import ./mirrors { Trilinear }
+import ./trilinear { Trilinear }
 
 // A point of the triangle, both as it was given and as it falls on a flat triangle.
 pub type Place { exact: Trilinear, flat: Vec2<F64> }
@@ -15,10 +15,9 @@ pub type Place { exact: Trilinear, flat: Vec2<F64> }
 const close_call = 1e-13
 
 // The flat triangle has P, Q and R at (0, 0), (1, 0) and (0, 1), and keeps straight lines straight
-// in all three spaces. Dividing by the largest coordinate first keeps the sum from overflowing.
+// in all three spaces.
 pub fn Place.new(point: Trilinear) -> Place {
-  largest = max(point.p, max(point.q, point.r))
-  (p, q, r) = (point.p / largest, point.q / largest, point.r / largest)
+  Trilinear { p, q, r } = point.normalized()
   Place { exact: point, flat: vec2(q / (p + q + r), r / (p + q + r)) }
 }
 

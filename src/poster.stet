@@ -2,9 +2,10 @@
 import colors { Color }
 import parallel
 import vectors { Vec2, Vec3, vec2 }
-import ./mirrors { Folded, Limit, Mirrors, Trilinear }
+import ./mirrors { Folded, Limit, Mirrors }
 import ./paint { Checker, Paint }
 import ./shards { Shard }
+import ./trilinear { Trilinear }
 import ./view { Side, View }
 
 pub type Pattern = checkerboard(Checker) | glass(List<Shard>)

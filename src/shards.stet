@@ -3,9 +3,9 @@
 // Each line of that text is a shard, as in `crimson: 1,0,0 1,1,0 1,1,1`. Its vertices are trilinear
 // coordinates, so the same shards fit any triangle.
 import colors { Color }
-import ./mirrors { Trilinear }
 import ./paint { Paint }
 import ./places { Place }
+import ./trilinear { Trilinear }
 
 pub type Shard { color: Paint, outline: List<Place> } where outline.size >= 3
 

@@ -1,5 +1,6 @@
-import ./mirrors { Mirrors, Trilinear }
+import ./mirrors { Mirrors }
 import ./space { Corners }
+import ./trilinear { Trilinear }
 
 type Column = Int where 0 <= it < 300
 type Weight = Int where 1 <= it <= 100
