@@ -3,11 +3,12 @@ import cli
 import colors
 import io
 import system
-import ./mirrors { Limit, Mirrors }
+import ./folding { Limit, Mirrors }
 import ./paint { Paint }
 import ./poster { Lines, Pattern, Poster }
 import ./shards { Shard }
 import ./space { Corner, Corners }
+import ./triangle
 import ./trilinear { Trilinear }
 import ./view { Side, View }
 
@@ -133,20 +134,20 @@ fn Options.pattern(self) -> Pattern {
 
 fn Options.lines(self) -> Lines? {
   color = try @mirrors
-  reach = mirrors.share_of_inradius(@corners(), @mirror_width else default_mirror_width)
+  reach = triangle.share_of_inradius(@corners(), @mirror_width else default_mirror_width)
   Lines { color, reach }
 }
 
 fn Options.view(self) -> View {
   corners = @corners()
-  center = @center.map(center => mirrors.point_with(corners, center.point))
+  center = @center.map(center => triangle.point_with(corners, center.point))
   (space, width, height) = (corners.space(), @width, @height else @width)
   unzoomed = View { space, width, height, center, turn: view.turn_of(@turn) }
   match @zoom {
     :times(zoom) => View { ..unzoomed, zoom }
     :fit => {
-      middle = center else mirrors.point_with(corners, mirrors.incenter)
-      zoom = view.zoom_to_fit(space, middle, mirrors.vertices(corners))
+      middle = center else triangle.point_with(corners, triangle.incenter)
+      zoom = view.zoom_to_fit(space, middle, triangle.vertices(corners))
       View { ..unzoomed, center: middle, zoom }
     }
   }
@@ -180,7 +181,7 @@ fn Options.poster(self) -> Poster {
     asked = Corners { p: @p, q: @q, r: @r }
     result.lines?.color == @mirrors
       and if result.lines is some(lines) {
-        identical(lines.reach, mirrors.share_of_inradius(asked, @mirror_width else 0.06))
+        identical(lines.reach, triangle.share_of_inradius(asked, @mirror_width else 0.06))
       }
   }
 
@@ -188,8 +189,8 @@ fn Options.poster(self) -> Poster {
   claim if succeeds {
     asked = Corners { p: @p, q: @q, r: @r }
     center = match (@center, @zoom) {
-      (some(given), _) => some(mirrors.point_with(asked, given.point))
-      (none, :fit) => some(mirrors.point_with(asked, Trilinear { p: 1.0, q: 1.0, r: 1.0 }))
+      (some(given), _) => some(triangle.point_with(asked, given.point))
+      (none, :fit) => some(triangle.point_with(asked, Trilinear { p: 1.0, q: 1.0, r: 1.0 }))
       (none, :times(_)) => none
     }
 

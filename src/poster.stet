@@ -2,7 +2,7 @@
 import colors { Color }
 import parallel
 import vectors { Vec2, Vec3, vec2 }
-import ./mirrors { Folded, Limit, Mirrors }
+import ./folding { Folded, Limit, Mirrors }
 import ./paint { Checker, Paint }
 import ./shards { Shard }
 import ./trilinear { Trilinear }

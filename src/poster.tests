@@ -1,5 +1,6 @@
 import math { pi }
 import ./space { Corners }
+import ./triangle
 
 type SmallSide = Int where 1 <= it <= 24
 type SmallLimit = Int where 0 <= it <= 30
@@ -176,7 +177,7 @@ test "a globe's slivers alternate all the way around a corner Q of a million" {
 test "lines and the spotlight leave the border's pixels and the count alone" (limit: SmallLimit) {
   corners = Corners { p: each(5, 6, 7), q: 3, r: 2 }
   plain = Poster { ..checkerboard(corners, 20, 16, limit), pattern: :glass([]) }
-  lines = Lines { color: paint.blue, reach: mirrors.share_of_inradius(corners, 0.5) }
+  lines = Lines { color: paint.blue, reach: triangle.share_of_inradius(corners, 0.5) }
   (before, after) = (plain.picture(), Poster { ..plain, lines, spotlight: true }.picture())
   expect after.over_limit == before.over_limit
   expect after.pixels.map(color => color == green) == before.pixels.map(color => color == green)
@@ -186,7 +187,7 @@ test "the wedges around a sharp corner Q are counted from the first triangle, at
   (p, q, r) = each((50, 50, 50), (100, 100, 100), (3, 1000, 2), (2, 1000, 2))
   corners = Corners { p, q, r }
   plain = checkerboard(corners, 200, 200)
-  view = View { ..plain.view, center: mirrors.vertices(corners)[1], zoom: 1000.0 }
+  view = View { ..plain.view, center: triangle.vertices(corners)[1], zoom: 1000.0 }
   for wedge in -q..q {
     // P is to the left, so the first triangle is the wedge just above that line.
     angle = pi - (F64(wedge) + 0.5) * pi / F64(q)

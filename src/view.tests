@@ -1,5 +1,6 @@
-import ./mirrors { Mirrors }
+import ./folding { Mirrors }
 import ./space { Corners }
+import ./triangle
 import ./trilinear { Trilinear }
 
 type Column = Int where 0 <= it < 300
@@ -90,7 +91,7 @@ test "centering and turning change no distance, and put the center in the middle
 ) {
   corners = Corners { p: each(5, 6, 7, 50), q: 3, r: 2 }
   proportion = Trilinear { p: F64(weights[0]), q: F64(weights[1]), r: F64(weights[2]) }
-  (plain, center) = (wide(corners.space()), mirrors.point_with(corners, proportion))
+  (plain, center) = (wide(corners.space()), triangle.point_with(corners, proportion))
   moved = View { ..plain, center, turn: turn_of(F64(degrees)) }
   middle = vec2(150.0 - nudge.x, 100.0 + nudge.y)
   expect moved.point_at(middle) is some(point) and (point - center).length() < 1e-9
@@ -103,7 +104,7 @@ test "centering and turning change no distance, and put the center in the middle
 test "fitting puts the farthest corner 48% of the shorter side from the middle" {
   // Seen from P, the farthest corner of each of these is Q, which is straight to the right.
   corners = Corners { p: each(3, 4, 5, 6, 7, 50), q: 3, r: 2 }
-  (space, vertices) = (corners.space(), mirrors.vertices(corners))
+  (space, vertices) = (corners.space(), triangle.vertices(corners))
   zoom = zoom_to_fit(space, vertices[0], vertices)
   fitted = View { ..wide(space), center: vertices[0], zoom }
   expect fitted.point_at(vec2(246.0 - nudge.x, 100.0 + nudge.y)) is some(point)
@@ -113,8 +114,8 @@ test "fitting puts the farthest corner 48% of the shorter side from the middle" 
 test "every triangle has a center and a zoom that fits it, however sharp it is" {
   sizes = [2, 3, 6, 7, 1000, 1_000_000_000, Int.max_value()]
   corners = Corners { p: each(sizes), q: each(sizes), r: each(sizes) }
-  vertices = mirrors.vertices(corners)
-  for center in vertices + [mirrors.point_with(corners, mirrors.incenter)] {
+  vertices = triangle.vertices(corners)
+  for center in vertices + [triangle.point_with(corners, triangle.incenter)] {
     expect center.is_finite() and 0.999 < zoom_to_fit(corners.space(), center, vertices) < 10.0
   }
 }
