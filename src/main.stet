@@ -77,7 +77,7 @@ data Options {
   smooth: Side = 3,     // average N by N samples in each pixel
   limit: Limit = 1000,  // the most reflections that a pixel may take
   border: Paint?,       // the color around the picture, and of pixels that exceed the limit
-  mirrors: Paint?,      // draw the sides of every triangle in this color
+  line_color: Paint?,   // draw the sides of every triangle in this color
   // their width on each side, between 0 and 1 of the inscribed circle's radius (0.06 by default)
   mirror_width: MirrorWidth?,
   spotlight: Bool,  // dim all but the first triangle (not with --checkerboard)
@@ -91,7 +91,7 @@ data Options {
     even is none or checkerboard, "--even needs --checkerboard",
     odd is none or checkerboard, "--odd needs --checkerboard",
     paint.choose_checker(even, odd) is not none, "--even and --odd can't be the same color",
-    mirror_width is none or mirrors is not none, "--mirror-width needs --mirrors",
+    mirror_width is none or line_color is not none, "--mirror-width needs --mirrors",
     not checkerboard or not spotlight, "--spotlight can't be used with --checkerboard"
 
 Options is cli.Cli {
@@ -102,7 +102,7 @@ Options is cli.Cli {
   odd as "--odd COLOR",
   out as "-o --out FILE",
   border as "--border COLOR",
-  mirrors as "--mirrors COLOR",
+  line_color as "--mirrors COLOR",
   mirror_width as "--mirror-width W",
   center as "--center POINT",
   turn as "--turn DEGREES",
@@ -133,7 +133,7 @@ fn Options.pattern(self) -> Pattern {
 }
 
 fn Options.lines(self) -> Lines? {
-  color = try @mirrors
+  color = try @line_color
   reach = triangle.share_of_inradius(@corners(), @mirror_width else default_mirror_width)
   Lines { color, reach }
 }
@@ -179,7 +179,7 @@ fn Options.poster(self) -> Poster {
   // The lines are as wide as was asked, whatever the view.
   claim if succeeds {
     asked = Corners { p: @p, q: @q, r: @r }
-    result.lines?.color == @mirrors
+    result.lines?.color == @line_color
       and if result.lines is some(lines) {
         identical(lines.reach, triangle.share_of_inradius(asked, @mirror_width else 0.06))
       }

@@ -27,7 +27,7 @@ fn main() {
   compare("README.md's example", "{program} 7 3 2 --limit 12", limited)
   if limited.over_limit != 318_370 { fail error.other("README.md's example has the wrong count") }
 
-  lesson = Request { ..by_default(7), mirrors: colors.rgb(255, 255, 255), spotlight: true }
+  lesson = Request { ..by_default(7), line_color: colors.rgb(255, 255, 255), spotlight: true }
   compare(
     "the view for writing shards",
     "{program} 7 3 2 --mirrors white --spotlight --zoom fit",

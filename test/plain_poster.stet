@@ -18,7 +18,7 @@ pub data Request {
   smooth: Int = 3,
   limit: Int = 1000,
   border: Color = colors.rgb(20, 18, 26),
-  mirrors: Color? = none,
+  line_color: Color? = none,
   mirror_width: F64 = 0.06,
   spotlight: Bool = false,
   center: Vec3<F64>? = none,
@@ -62,7 +62,7 @@ fn Shard.covers(self, point: Vec3<F64>) -> Bool {
 }
 
 fn Request.color(self, landing: Landing) -> Color {
-  if @mirrors is some(line_color) {
+  if @line_color is some(line_color) {
     Vec3 { x, y, z } = landing.distances.map(distance => @tiling.straighten(distance))
     if min(x, min(y, z)) < @mirror_width * @tiling.inradius() { return line_color }
   }

@@ -45,7 +45,7 @@ test "draws the model's checkerboard in any colors, with lines and in a moved vi
     width: 16,
     height: 12,
     limit,
-    mirrors: colors.rgb(0, 255, 0),
+    line_color: colors.rgb(0, 255, 0),
     center: vec3(F64(center.p), F64(center.q), F64(center.r)),
     turn: F64(degrees),
     zoom: 1.25,

@@ -76,7 +76,7 @@ test "draws the model's lines, over shards or a checkerboard" (
       width: 20,
       height: 20,
       limit,
-      mirrors: colors.rgb(0, 255, 0),
+      line_color: colors.rgb(0, 255, 0),
       mirror_width: F64(percent else 6) / 100.0,
     },
   )
@@ -90,7 +90,7 @@ test "draws the model's spotlight, on the lines too" (limit: SmallLimit) with sc
     width: 20,
     height: 20,
     limit,
-    mirrors: colors.rgb(0, 255, 0),
+    line_color: colors.rgb(0, 255, 0),
     spotlight: true,
   })
 }

@@ -46,7 +46,7 @@ test "draws the model's poster around any center, with every other option" (
       width: 16,
       height: 12,
       limit,
-      mirrors: colors.rgb(0, 255, 0),
+      line_color: colors.rgb(0, 255, 0),
       spotlight: true,
       center: vec3(F64(center.p), F64(center.q), F64(center.r)),
       turn: F64(degrees),
