@@ -5,12 +5,12 @@ import io
 import system
 import ./folding { Limit, Mirrors }
 import ./paint { Paint }
-import ./poster { Lines, Pattern, Poster }
+import ./poster { Lines, Pattern, Poster, Smoothing }
 import ./shards { Shard }
 import ./space { Corner, Corners }
 import ./triangle
 import ./trilinear { Trilinear }
-import ./view { Side, View }
+import ./view { Length, View }
 
 // Only `run` changes a file, and only by a call that saves all or nothing.
 claim never uses files except [files.read, io.save_or_print]
@@ -70,14 +70,14 @@ data Options {
   checkerboard: Bool,  // color the triangles alternately, with no shards
   // the checkerboard's color for an even number of reflections, 0 included (#f5cd82 by default)
   even: Paint?,
-  odd: Paint?,          // its color for an odd number (#0a327d by default)
-  out: cli.File?,       // where to save the PPM, in place of standard output
-  width: Side = 1000,   // in pixels
-  height: Side?,        // in pixels, if it isn't the same as the width
-  smooth: Side = 3,     // average N by N samples in each pixel
-  limit: Limit = 1000,  // the most reflections that a pixel may take
-  border: Paint?,       // the color around the picture, and of pixels that exceed the limit
-  line_color: Paint?,   // draw the sides of every triangle in this color
+  odd: Paint?,            // its color for an odd number (#0a327d by default)
+  out: cli.File?,         // where to save the PPM, in place of standard output
+  width: Length = 1000,   // in pixels
+  height: Length?,        // in pixels, if it isn't the same as the width
+  smooth: Smoothing = 3,  // average N by N samples in each pixel
+  limit: Limit = 1000,    // the most reflections that a pixel may take
+  border: Paint?,         // the color around the picture, and of pixels that exceed the limit
+  line_color: Paint?,     // draw the sides of every triangle in this color
   // their width on each side, between 0 and 1 of the inscribed circle's radius (0.06 by default)
   mirror_width: MirrorWidth?,
   spotlight: Bool,  // dim all but the first triangle (not with --checkerboard)

@@ -6,13 +6,16 @@ import ./folding { Folded, Limit, Mirrors }
 import ./paint { Checker, Paint }
 import ./shards { Shard }
 import ./trilinear { Trilinear }
-import ./view { Side, View }
+import ./view { View }
 
 pub type Pattern = checkerboard(Checker) | glass(List<Shard>)
 
 // The lines that show the mirrors. They cover what's nearer to a side than `reach`, which is
 // measured as in a Trilinear.
 pub data Lines { color: Paint, reach: F64 }
+
+// A pixel is the average of a square of samples, with this many in each row and column.
+pub type Smoothing = Int where it >= 1, "has to be at least 1"
 
 pub data Poster {
   view: View,
@@ -22,7 +25,7 @@ pub data Poster {
   spotlight: Bool = false,
   limit: Limit,
   border: Paint,
-  smooth: Side,  // A pixel is the average of a square of samples, with this many on a side.
+  smooth: Smoothing,
 } where not spotlight or pattern is not :checkerboard(_)
 
 // What a spot shows before it's shaded. It's dimmed if it's out of the spotlight.

@@ -2,7 +2,7 @@ import math { pi }
 import ./space { Corners }
 import ./triangle
 
-type SmallSide = Int where 1 <= it <= 24
+type SmallLength = Int where 1 <= it <= 24
 type SmallLimit = Int where 0 <= it <= 30
 type BandSize = Int where 1 <= it <= 100
 
@@ -40,8 +40,8 @@ fn grid_lines_crossed(index: Int, width: Int, height: Int) -> Int {
 }
 
 test "4 4 2 is a checkerboard on squared paper, as far as the limit" (
-  width: SmallSide,
-  height: SmallSide,
+  width: SmallLength,
+  height: SmallLength,
   limit: SmallLimit,
   band_size: BandSize,
 ) {
@@ -130,7 +130,10 @@ test "a smoothed pixel averages the pixels of a larger picture, unless one is ov
   expect picture.over_limit == over_limit
 }
 
-test "the globe of 2 2 2 is eight octants in alternate colors" (column: SmallSide, row: SmallSide) {
+test "the globe of 2 2 2 is eight octants in alternate colors" (
+  column: SmallLength,
+  row: SmallLength,
+) {
   poster = checkerboard(Corners { p: 2, q: 2, r: 2 }, 25, 25)
   spot = vec2(F64(column), F64(row))
   expected = match poster.view.point_at(spot) {

@@ -2,12 +2,13 @@
 import vectors { Vec2, Vec3, vec2, vec3 }
 import ./space { Space }
 
-pub type Side = Int where it >= 1, "has to be at least 1"
+// A width or a height, in pixels.
+pub type Length = Int where it >= 1, "has to be at least 1"
 
 pub data View {
   space: Space,
-  width: Side,
-  height: Side,
+  width: Length,
+  height: Length,
   center: Vec3<F64>? = none,  // The point in the middle. Without one that's P, and a globe leans.
   turn: Vec2<F64> = vec2(1.0, 0.0),  // The cosine and sine of the counterclockwise turn.
   zoom: F64 = 1.0,

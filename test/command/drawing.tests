@@ -5,7 +5,7 @@ import /src/main { SmallLimit, expect_draws }
 import /test/plain_poster { Request }
 import /test/tiling { Tiling }
 
-type SmallSide = Int where 1 <= it <= 24
+type SmallLength = Int where 1 <= it <= 24
 type SmallSmooth = Int where 1 <= it <= 8
 type Percent = Int where 1 <= it <= 99
 type Filling = checkerboard | built_in | from_file
@@ -19,8 +19,8 @@ const lopsided = """
   """
 
 test "draws the model's poster, byte for byte, whatever the options" (
-  width: SmallSide,
-  height: SmallSide,
+  width: SmallLength,
+  height: SmallLength,
   smooth: SmallSmooth,
   limit: SmallLimit,
   filling: Filling,
