@@ -123,20 +123,20 @@ test "the far side of a sphere is one reflection away for each mirror circle" {
 
 // How far rounding may move a point of the chart as it's folded. On the disk that grows with the
 // square of z, and on the plane with the square of the distance.
-fn tolerance(model: Tiling, place: Vec2<F64>) -> F64 {
-  if model.curvature == 0.0 { return max(1e-9, 5e-16 * place.length_squared()) }
-  1e-9 + 5e-15 * model.lift(place).z.powi(2)
+fn tolerance(model: Tiling, on_chart: Vec2<F64>) -> F64 {
+  if model.curvature == 0.0 { return max(1e-9, 5e-16 * on_chart.length_squared()) }
+  1e-9 + 5e-15 * model.lift(on_chart).z.powi(2)
 }
 
 fn Trilinear.error_from(self, distances: Vec3<F64>) -> F64 {
   (vec3(@p, @q, @r) - distances).over(distances.map(d => 1.0 + d)).max_abs_component()
 }
 
-// Rounding can put a point on either side of a mirror that's within a billionth of its place.
+// Rounding can put a point on either side of a mirror that's within a billionth of it.
 fn counts_nearby(model: Tiling, angle: F64, radius: F64) -> List<Int?> {
   [(1e-9, 0.0), (-1e-9, 0.0), (0.0, 1e-9), (0.0, -1e-9)].map(((around, outward)) => {
-    place = tiling.direction(angle * (1.0 + around)).scale(radius * (1.0 + outward))
-    model.land(place, 1000)?.mirrors_crossed
+    on_chart = tiling.direction(angle * (1.0 + around)).scale(radius * (1.0 + outward))
+    model.land(on_chart, 1000)?.mirrors_crossed
   })
 }
 
@@ -155,12 +155,12 @@ test "folding agrees with the model out to the rim, for blunt corners and the sh
     for _ in 0..8 {
       radius = (1.0 - gap).sqrt() * if model.curvature < 0.0 { 1.0 } else { 20.0 }
       angle = (2.0 * rng.float() - 1.0) * reach
-      place = tiling.direction(angle).scale(radius)
-      (found, expected) = (mirrors.fold(model.lift(place), 1000), model.land(place, 1000))
+      on_chart = tiling.direction(angle).scale(radius)
+      (found, expected) = (mirrors.fold(model.lift(on_chart), 1000), model.land(on_chart, 1000))
       expect found?.reflections == expected?.mirrors_crossed
         or counts_nearby(model, angle, radius).has(found?.reflections)
       if found is some(folded) and expected is some(landing) {
-        expect folded.point.error_from(landing.distances) < tolerance(model, place)
+        expect folded.point.error_from(landing.distances) < tolerance(model, on_chart)
       }
     }
   }
@@ -169,9 +169,9 @@ test "folding agrees with the model out to the rim, for blunt corners and the sh
 test "folding agrees with the model a billionth from the rim, in any direction" (degrees: Degrees) {
   (p, q, r) = each((7, 3, 2), (2, 3, 7), (4, 4, 4), (3, 40, 5), (12, 12, 12))
   (mirrors, model) = (Mirrors(Corners { p, q, r }), Tiling(p, q, r))
-  place = tiling.direction((F64(degrees) + 0.3).to_radians()).scale(1.0 - each(1e-7, 1e-9))
-  folded = mirrors.folded(model.lift(place))
-  landing = model.land(place, 1000) else panic("the model exceeded the limit")
+  on_chart = tiling.direction((F64(degrees) + 0.3).to_radians()).scale(1.0 - each(1e-7, 1e-9))
+  folded = mirrors.folded(model.lift(on_chart))
+  landing = model.land(on_chart, 1000) else panic("the model exceeded the limit")
   expect folded.reflections == landing.mirrors_crossed
   expect folded.point.error_from(landing.distances) < 1e-4
 }
@@ -179,11 +179,11 @@ test "folding agrees with the model a billionth from the rim, in any direction" 
 test "folding agrees with the model far across a flat field, in any direction" (degrees: Degrees) {
   (p, q, r) = each((3, 3, 3), (4, 4, 2), (2, 4, 4), (6, 3, 2), (2, 6, 3), (3, 2, 6))
   (mirrors, model) = (Mirrors(Corners { p, q, r }), Tiling(p, q, r))
-  place = tiling.direction((F64(degrees) + 0.3).to_radians()).scale(30_000.0)
-  folded = mirrors.fold(model.lift(place), 100_000) else panic("the point exceeded the limit")
-  landing = model.land(place, 100_000) else panic("the model exceeded the limit")
+  on_chart = tiling.direction((F64(degrees) + 0.3).to_radians()).scale(30_000.0)
+  folded = mirrors.fold(model.lift(on_chart), 100_000) else panic("the point exceeded the limit")
+  landing = model.land(on_chart, 100_000) else panic("the model exceeded the limit")
   expect folded.reflections == landing.mirrors_crossed
-  expect folded.point.error_from(landing.distances) < tolerance(model, place)
+  expect folded.point.error_from(landing.distances) < tolerance(model, on_chart)
 }
 
 // Walks two triangles that share a side away from the first one, for up to hundreds of reflections.
@@ -253,8 +253,8 @@ test "a point on a mirror doesn't get stuck there" {
   (mirrors, model) = (Mirrors(Corners { p, q: 3, r: 3 }), Tiling(p, 3, 3))
   for mirror in 0..2 * p {
     for step in 0..100 {
-      place = tiling.direction(F64(mirror) * pi / F64(p)).scale(F64(step) / 100.0)
-      expect mirrors.fold(model.lift(place), 2 * p + 50) is not none
+      on_chart = tiling.direction(F64(mirror) * pi / F64(p)).scale(F64(step) / 100.0)
+      expect mirrors.fold(model.lift(on_chart), 2 * p + 50) is not none
     }
   }
 }

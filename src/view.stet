@@ -38,27 +38,27 @@ const ambient = 0.22
 // a mirror, and rounding would speckle it with the colors of both sides.
 const nudge = vec2(1.3e-5, 0.7e-5)
 
-// Converts pixels from the top left to a place on the page, whose y points up, and where a globe
-// or a disk is the unit circle.
-fn View.place(self, spot: Vec2<F64>) -> Vec2<F64> {
+// Converts pixels from the top left to a position on the page, whose y points up, and where a
+// globe or a disk is the unit circle.
+fn View.page_position(self, spot: Vec2<F64>) -> Vec2<F64> {
   (width, height) = (F64(@width), F64(@height))
   centered = vec2(spot.x - width / 2.0, height / 2.0 - spot.y) + nudge
   centered.scale(2.0 / (fill * @zoom * min(width, height)))
 }
 
-// The point at a place on the page, if P were in the middle and Q to its right.
-fn lift(space: Space, place: Vec2<F64>) -> Vec3<F64>? {
+// The point at a position on the page, if P were in the middle and Q to its right.
+fn lift(space: Space, position: Vec2<F64>) -> Vec3<F64>? {
   match space {
-    :sphere => on_globe(place)
-    :plane => Vec3.of(place.scale(field_radius * fill), 1.0)
-    :disk => on_hyperboloid(place)
+    :sphere => on_globe(position)
+    :plane => Vec3.of(position.scale(field_radius * fill), 1.0)
+    :disk => on_hyperboloid(position)
   }
 }
 
 // Returns none for a spot that's outside the globe or the disk.
 pub fn View.point_at(self, spot: Vec2<F64>) -> Vec3<F64>? {
-  // The point is turned, and not the place, so that rounding can't move a spot across the rim.
-  seen = try lift(@space, @place(spot))
+  // The point is turned, and not its position, so that rounding can't move a spot across the rim.
+  seen = try lift(@space, @page_position(spot))
   unturned = Vec3.of(seen.xy().rotate(vec2(@turn.x, -@turn.y)), seen.z)
   if @center is some(center) { return slide(@space, center, unturned) }
   if @space == :sphere { lean(unturned) } else { unturned }
@@ -103,15 +103,15 @@ pub fn zoom_to_fit(space: Space, center: Vec3<F64>, points: [Vec3<F64>]) -> F64 
 // The share of its light that a spot keeps. Only the globe is shaded, so that it looks round.
 pub fn View.brightness(self, spot: Vec2<F64>) -> F64 {
   if @space != :sphere { return 1.0 }
-  normal = on_globe(@place(spot)) else return 1.0
+  normal = on_globe(@page_position(spot)) else return 1.0
   facing = max(normal.dot(lamp), 0.0)
   ambient + (1.0 - ambient) * facing * facing
 }
 
 // The near half of a ball, seen from far away along the z axis.
-fn on_globe(place: Vec2<F64>) -> Vec3<F64>? {
-  gap = 1.0 - place.length_squared()
-  if gap < 0.0 { none } else { Vec3.of(place, gap.sqrt()) }
+fn on_globe(position: Vec2<F64>) -> Vec3<F64>? {
+  gap = 1.0 - position.length_squared()
+  if gap < 0.0 { none } else { Vec3.of(position, gap.sqrt()) }
 }
 
 fn lean(seen: Vec3<F64>) -> Vec3<F64> {
@@ -121,7 +121,7 @@ fn lean(seen: Vec3<F64>) -> Vec3<F64> {
 }
 
 // Poincaré's disk, in which angles are true and straight lines are arcs of circles.
-fn on_hyperboloid(place: Vec2<F64>) -> Vec3<F64>? {
-  gap = 1.0 - place.length_squared()
-  if gap <= 0.0 { none } else { Vec3.of(place.scale(2.0 / gap), 2.0 / gap - 1.0) }
+fn on_hyperboloid(position: Vec2<F64>) -> Vec3<F64>? {
+  gap = 1.0 - position.length_squared()
+  if gap <= 0.0 { none } else { Vec3.of(position.scale(2.0 / gap), 2.0 / gap - 1.0) }
 }

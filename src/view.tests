@@ -53,8 +53,8 @@ test "even the last points before the rim fold back" {
   mirrors = Mirrors(corners)
   for degrees in 0..360 {
     angle = (F64(degrees) + 0.3).to_radians()
-    place = vec2(angle.cos(), angle.sin()).scale((1.0 - gap).sqrt())
-    point = on_hyperboloid(place) else panic("outside the disk")
+    position = vec2(angle.cos(), angle.sin()).scale((1.0 - gap).sqrt())
+    point = on_hyperboloid(position) else panic("outside the disk")
     expect mirrors.fold(point, limit) is not none
   }
 }

@@ -81,7 +81,7 @@ fn light_of(color: Color) -> Vec3<F64> {
   channels.map(channel => colors.srgb_to_linear(channel / 255.0))
 }
 
-// The place on the chart of a point of the globe. Corner P leans 0.6 radians from the viewer, in a
+// Where a point of the globe is on the chart. Corner P leans 0.6 radians from the viewer, in a
 // direction 0.25 radians to the left of straight up.
 fn chart_of_globe(seen: Vec3<F64>) -> Vec2<F64> {
   across = Vec3.of(tiling.direction(0.25), 0.0)
@@ -90,27 +90,33 @@ fn chart_of_globe(seen: Vec3<F64>) -> Vec2<F64> {
   vec2(seen.dot(across), seen.dot(pole.cross(across))).scale(1.0 / (1.0 + seen.dot(pole)))
 }
 
-// The light at a place on the page, whose nearer edges are 1 from its center. It's none over the
-// limit.
+// The light at a position on the page, whose nearer edges are 1 from its center. It's none over
+// the limit.
 fn Request.light_at(self, page: Vec2<F64>) -> Vec3<F64>? {
   unzoomed = page.scale(1.0 / @zoom)
   unturned = unzoomed.rotate(tiling.direction(-@turn.to_radians()))
-  var place = unturned.scale(1.0 / 0.96), brightness = 1.0
+  var on_chart = unturned.scale(1.0 / 0.96), brightness = 1.0
   if @tiling.curvature == 0.0 {
-    place = unturned.scale(F64(196).sqrt() / 2.0)
+    on_chart = unturned.scale(F64(196).sqrt() / 2.0)
   } else if @tiling.curvature < 0.0 {
-    if place.length() >= 1.0 { return light_of(@border) }
+    if on_chart.length() >= 1.0 { return light_of(@border) }
   } else {
-    if place.length() > 1.0 { return light_of(@border) }
-    seen = Vec3.of(place, (1.0 - place.length_squared()).sqrt())
+    if on_chart.length() > 1.0 { return light_of(@border) }
+    seen = Vec3.of(on_chart, (1.0 - on_chart.length_squared()).sqrt())
     lit = Vec3.of(unzoomed.scale(1.0 / 0.96), seen.z)
     brightness = 0.22 + 0.78 * max(lit.dot(vec3(-0.36, 0.48, 0.8)), 0.0).powi(2)
-    place = if @center is none { chart_of_globe(seen) } else { place.scale(1.0 / (1.0 + seen.z)) }
+    on_chart = if @center is none {
+      chart_of_globe(seen)
+    } else {
+      on_chart.scale(1.0 / (1.0 + seen.z))
+    }
   }
 
-  if @center is some(center) { place = @tiling.slide(place, @tiling.point_with(center)) }
+  if @center is some(center) {
+    on_chart = @tiling.slide(on_chart, @tiling.point_with(center))
+  }
 
-  landing = try @tiling.land(place, @limit)
+  landing = try @tiling.land(on_chart, @limit)
   if @spotlight and landing.mirrors_crossed > 0 { brightness /= 4.0 }
   light_of(@color(landing)).scale(brightness)
 }
@@ -139,9 +145,14 @@ pub fn Request.fitted(self) -> Request {
   center = @center else vec3(1.0, 1.0, 1.0)
   back = @tiling.point_with(center).scale(-1.0)
   on_page = @tiling.corners.map(corner => {
-    place = @tiling.slide(corner, back)
-    if @tiling.curvature == 0.0 { return place.length() / 7.0 }
-    0.96 * if @tiling.curvature < 0.0 { place.length() } else { @tiling.lift(place).xy().length() }
+    on_chart = @tiling.slide(corner, back)
+    if @tiling.curvature == 0.0 { return on_chart.length() / 7.0 }
+    0.96
+      * if @tiling.curvature < 0.0 {
+        on_chart.length()
+      } else {
+        @tiling.lift(on_chart).xy().length()
+      }
   })
 
   Request { ..self, center, zoom: 0.96 / max(on_page[0], max(on_page[1], on_page[2])) }
