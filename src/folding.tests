@@ -1,3 +1,10 @@
+// Folding is checked against two things that share no code with it, and that do different jobs.
+//
+// A `model` is always a Tiling, from test/tiling.stet. It folds any point in its own way, so it
+// says where that point should land, even for the sharpest corners or at the rim.
+//
+// A `textbook` is always a Textbook, below. It can't fold, and goes the other way: it starts from a
+// known point of the triangle, such as one exactly on a side, and reflects that outward.
 import math { pi }
 import random
 import vectors { Vec2 }
@@ -7,25 +14,19 @@ import ./space { Corner }
 type SmallCorner = Int where 2 <= it <= 12
 type MediumCorner = Int where 2 <= it <= 1000
 type Degrees = Int where 0 <= it < 360
-type Side = Int where 0 <= it <= 2
+type Side = Int where 0 <= it <= 2  // These are opposite P, Q and R.
 type Weight = Int where 1 <= it <= 100
 type Walk = List<Side> where it.size <= 8
 
-table curvature(space: Space) -> F64 {
-  :sphere => 1.0
-  :plane  => 0.0
-  :disk   => -1.0
-}
+// The triangle from school trigonometry, for small corners. It finds the corners by the law of
+// cosines for angles, and reflects whole points in the lines between them.
+data Textbook { curvature: F64, corners: [Vec3<F64>; 3] }
 
-// A model of the triangle from school trigonometry, which shares nothing with the code. It finds
-// the corners by the law of cosines for angles, and reflects whole points in the lines between
-// them.
-data Model { curvature: F64, corners: [Vec3<F64>; 3] }
-
-fn Model.new(corners: Corners) -> Model {
-  (a, b, c) = (pi / F64(corners.p), pi / F64(corners.q), pi / F64(corners.r))
-  k = curvature(corners.space())
-  Model {
+fn Textbook.new(corners: Corners) -> Textbook {
+  Corners { p, q, r } = corners
+  (a, b, c) = (pi / F64(p), pi / F64(q), pi / F64(r))
+  k = F64((q * r + p * r + p * q - p * q * r).sign())  // This compares 1/p + 1/q + 1/r with 1.
+  Textbook {
     curvature: k,
     corners: [vec3(0.0, 0.0, 1.0), far_corner(k, a, b, c, 0.0), far_corner(k, a, c, b, a)],
   }
@@ -39,19 +40,19 @@ fn far_corner(k: F64, near: F64, far: F64, opposite: F64, direction: F64) -> Vec
   vec3(radius * direction.cos(), radius * direction.sin(), z)
 }
 
-fn Model.mix(self, weights: [Int]) -> Vec3<F64> {
+fn Textbook.mix(self, weights: [Int]) -> Vec3<F64> {
   var sum = vec3(0.0, 0.0, 0.0)
   for i, corner in @corners { sum = sum + corner.scale(F64(weights[i])) }
   sum.scale(1.0 / (@curvature * sum.xy().length_squared() + sum.z * sum.z).sqrt())
 }
 
-fn Model.reflect(self, point: Vec3<F64>, side: Side) -> Vec3<F64> {
+fn Textbook.reflect(self, point: Vec3<F64>, side: Side) -> Vec3<F64> {
   line = @corners[(side + 1) % 3].cross(@corners[(side + 2) % 3])
   pole = vec3(line.x, line.y, @curvature * line.z)
   point - pole.scale(2.0 * line.dot(point) / line.dot(pole))
 }
 
-fn Model.image(self, point: Vec3<F64>, walk: [Side]) -> Vec3<F64> {
+fn Textbook.image(self, point: Vec3<F64>, walk: [Side]) -> Vec3<F64> {
   var image = point
   for side in walk { image = @reflect(image, side) }
   image
@@ -72,7 +73,7 @@ test "the mirrors meet at the corners of the triangle with those angles" (
 ) {
   corners = Corners { p, q, r }
   mirrors = Mirrors(corners)
-  for i, corner in Model(corners).corners {
+  for i, corner in Textbook(corners).corners {
     located = mirrors.locate(corner)
     for side, distance in [located.p, located.q, located.r] {
       expect if side == i { distance > 0.1 } else { distance.abs() < 1e-9 }
@@ -88,9 +89,9 @@ test "every mirror image of a point folds back to that point" (
   walk: Walk,
 ) {
   corners = Corners { p, q, r }
-  (mirrors, model) = (Mirrors(corners), Model(corners))
-  original = model.mix(weights)
-  folded = mirrors.folded(model.image(original, walk))
+  (mirrors, textbook) = (Mirrors(corners), Textbook(corners))
+  original = textbook.mix(weights)
+  folded = mirrors.folded(textbook.image(original, walk))
   expect folded.point.is_near(mirrors.locate(original))
   expect folded.reflections <= walk.size
   expect folded.reflections % 2 == walk.size % 2
@@ -106,9 +107,9 @@ test "triangles that share a side are one reflection apart" (
   walk: Walk,
 ) {
   corners = Corners { p, q, r }
-  (mirrors, model) = (Mirrors(corners), Model(corners))
-  one = mirrors.folded(model.image(model.mix(here), walk))
-  neighbor = mirrors.folded(model.image(model.reflect(model.mix(there), side), walk))
+  (mirrors, textbook) = (Mirrors(corners), Textbook(corners))
+  one = mirrors.folded(textbook.image(textbook.mix(here), walk))
+  neighbor = mirrors.folded(textbook.image(textbook.reflect(textbook.mix(there), side), walk))
   expect (one.reflections - neighbor.reflections).abs() == 1
 }
 
@@ -116,7 +117,7 @@ test "the far side of a sphere is one reflection away for each mirror circle" {
   (p, q, r, circles) = each((3, 3, 2, 6), (4, 3, 2, 9), (5, 3, 2, 15), (2, 2, 9, 10))
   corners = Corners { p, q, r }
   mirrors = Mirrors(corners)
-  antipode = Model(corners).mix([1, 2, 3]).scale(-1.0)
+  antipode = Textbook(corners).mix([1, 2, 3]).scale(-1.0)
   expect mirrors.fold(antipode, circles)?.reflections == circles
   expect mirrors.fold(antipode, circles - 1) is none
 }
@@ -145,7 +146,7 @@ test "folding agrees with the model out to the rim, for blunt corners and the sh
   (p, q, r) = (each(sizes), each(sizes), each(sizes))
   (mirrors, model) = (Mirrors(Corners { p, q, r }), Tiling(p, q, r))
 
-  // The model can't draw a sphere's thinnest slivers, so the next test has those.
+  // The model can't draw a sphere's thinnest slivers, so they have a test of their own.
   if model.curvature > 0.0 and max(p, max(q, r)) > 1000 { return }
 
   // Going further around P than this would only exceed the limit.
@@ -262,14 +263,14 @@ test "a point on a mirror doesn't get stuck there" {
 test "nor does one on any side or corner of the triangle, or of a copy" {
   sizes = [2, 3, 4, 5, 6, 7, 13]
   corners = Corners { p: each(sizes), q: each(sizes), r: each(sizes) }
-  (mirrors, model) = (Mirrors(corners), Model(corners))
+  (mirrors, textbook) = (Mirrors(corners), Textbook(corners))
   var rng = random.new(1)
   for n in 0..100 {
     for weights in [[0, n, 100 - n], [100 - n, 0, n], [n, 100 - n, 0]] {
-      var point = model.mix(weights)
+      var point = textbook.mix(weights)
       for _ in 0..5 {
         expect mirrors.fold(point, 30) is not none
-        point = model.reflect(point, rng.below(3))
+        point = textbook.reflect(point, rng.below(3))
       }
     }
   }
