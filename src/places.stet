@@ -21,14 +21,18 @@ pub fn Place.new(point: Trilinear) -> Place {
   Place { exact: point, flat: vec2(q / (p + q + r), r / (p + q + r)) }
 }
 
-// The point at infinity where the flat triangle's level lines meet.
+// The point at infinity, far to the right, where the flat triangle's level lines meet.
 const level = Trilinear { p: -1.0, q: 1.0, r: 0.0 }
 
+// Whether this is lower than the vertex on the flat triangle, and so nearer to side PQ. In a close
+// call it looks from `level` toward the vertex, since what's lower is then on the left.
 pub fn Place.is_below(self, vertex: Place) -> Bool {
   rise = vertex.flat.y - @flat.y
   if rise.abs() > close_call { rise > 0.0 } else { turns_left(level, vertex.exact, @exact) }
 }
 
+// Whether this is on the left of the line through two vertices, looking from `from` toward `to`. So
+// the whole triangle is on the left of P to Q. `area` is positive on that side.
 pub fn Place.is_left_of(self, from: Place, to: Place) -> Bool {
   area = (to.flat - from.flat).cross(@flat - from.flat)
   if area.abs() > close_call { area > 0.0 } else { turns_left(from.exact, to.exact, @exact) }
@@ -55,7 +59,8 @@ fn rescaled(point: Trilinear) -> Vec3<F64> {
   finite.map(distance => distance.ldexp(300 - exponent))
 }
 
-// It's only rounded at the end, so its sign is exact.
+// It's positive if a, b and c turn the same way as P, Q and R. It's only rounded at the end, so its
+// sign is exact.
 fn determinant(a: Vec3<F64>, b: Vec3<F64>, c: Vec3<F64>) -> F64 {
   var sum = ExactSum.new()
   for (x, y, z) in [
@@ -66,9 +71,12 @@ fn determinant(a: Vec3<F64>, b: Vec3<F64>, c: Vec3<F64>) -> F64 {
     (a.x, b.z, -c.y),
     (a.y, b.x, -c.z),
   ] {
+    // `add_product` is exact for two factors, and each term has three. `mul_add` doesn't round x *
+    // y before it subtracts, so it recovers what rounding lost, and the two parts add up to x * y.
     rounded = x * y
+    lost = x.mul_add(y, -rounded)
     sum.add_product(rounded, z)
-    sum.add_product(x.mul_add(y, -rounded), z)
+    sum.add_product(lost, z)
   }
 
   sum.value()

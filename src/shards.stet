@@ -57,13 +57,18 @@ pub fn built_in() -> List<Shard> {
   parse(jewels_file.utf8_lossy()) catch bad { panic("line {bad.number} of jewels.txt is wrong") }
 }
 
-// A point is inside if a ray from it crosses the outline an odd number of times.
+// A point is inside if a ray from it crosses the outline an odd number of times. On the flat
+// triangle of places.stet, that ray is level and goes to the right, toward side QR.
 fn Shard.covers(self, place: Place) -> Bool {
   var is_inside = false, from = @outline.size - 1, was_below = place.is_below(@outline[from])
   for to, vertex in @outline {
+    // An edge passes the ray's level only if the point is below just one of its ends.
     is_below = place.is_below(vertex)
-    if is_below != was_below and place.is_left_of(@outline[from], vertex) == is_below {
-      is_inside = not is_inside
+    if is_below != was_below {
+      // The ray meets an edge that's to the point's right. Looking along that edge, the point is
+      // then on the left if the edge rises, and on the right if it falls.
+      edge_rises = is_below
+      if place.is_left_of(@outline[from], vertex) == edge_rises { is_inside = not is_inside }
     }
 
     from = to
