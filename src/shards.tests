@@ -6,9 +6,25 @@ const lime = colors.rgb(0, 255, 0)
 
 fn seen(text: Str, p: F64, q: F64, r: F64) -> Color { color_at(parse(text), Trilinear { p, q, r }) }
 
+fn Point.text(self) -> Text { "{@p},{@q},{@r}" }
+fn Point.plus(self, other: Point) -> Text { "{@p + other.p},{@q + other.q},{@r + other.r}" }
+
 // Positive if the three points turn the same way as the corners P, Q and R.
 fn turn(a: Point, b: Point, c: Point) -> Int {
   a.p * (b.q * c.r - b.r * c.q) - a.q * (b.p * c.r - b.r * c.p) + a.r * (b.p * c.q - b.q * c.p)
+}
+
+fn red_shard(a: Point, b: Point, c: Point) -> List<Shard> {
+  parse("red: {a.text()} {b.text()} {c.text()}")
+}
+
+// The color that a sample should have with that shard, given the turn from each edge to the sample.
+// It's covered if they all go the same way. In line with an edge either color would do, so that's
+// none.
+fn expected_color(a: Point, b: Point, c: Point, turn_from: fn(Point, Point) -> Int) -> Color? {
+  turns = [turn_from(a, b), turn_from(b, c), turn_from(c, a)]
+  if turns.has(0) { return none }
+  if turns.all(t => t > 0) or turns.all(t => t < 0) { red } else { paint.ivory }
 }
 
 test "a three-sided shard covers what whole-number geometry says it does" (
@@ -16,40 +32,33 @@ test "a three-sided shard covers what whole-number geometry says it does" (
   b: Point,
   c: Point,
 ) {
-  shards = parse("red: " + [a, b, c].map(v => "{v.p},{v.q},{v.r}").join(" "))
+  shards = red_shard(a, b, c)
   for p in 1..7 {
     for q in 1..7 {
       point = Point { p, q, r: 3 }
-      turns = [turn(a, b, point), turn(b, c, point), turn(c, a, point)]
-      if turns.has(0) { continue }  // It's in line with an edge, where either color would do.
-      is_covered = turns.all(t => t > 0) or turns.all(t => t < 0)
-      expect color_at(shards, Trilinear { p: F64(p), q: F64(q), r: 3.0 })
-        == if is_covered { red } else { paint.ivory }
+      expected = expected_color(a, b, c, (from, to) => turn(from, to, point)) else continue
+      expect color_at(shards, Trilinear { p: F64(p), q: F64(q), r: 3.0 }) == expected
     }
   }
 }
-
-fn Point.plus(self, other: Point) -> Text { "{@p + other.p},{@q + other.q},{@r + other.r}" }
-fn Point.text(self) -> Text { "{@p},{@q},{@r}" }
 
 const corners = [Point { p: 1, q: 0, r: 0 }, Point { p: 0, q: 1, r: 0 }, Point { p: 0, q: 0, r: 1 }]
 
 // Each sample is `base` times a huge number, plus a little. So it's on the same side of an edge as
 // `base` is, or if that's in line with the edge, as the little is.
 test "it does so a hair's breadth from any edge or corner" (a: Point, b: Point, c: Point) {
-  shards = parse("red: {a.text()} {b.text()} {c.text()}")
+  shards = red_shard(a, b, c)
   for base in [a, b, c, corners[0], corners[1], corners[2], Point { p: 1, q: 1, r: 1 }] {
     huge = F64(1).ldexp(if corners.has(base) { 300 } else { 49 })
     for n in 0..27 {
       little = Point { p: 1 + n % 3, q: 1 + n / 3 % 3, r: 1 + n / 9 }
-      turns = [(a, b), (b, c), (c, a)].map(
-        ((from, to)) => 10_000 * turn(from, to, base) + turn(from, to, little)
-      )
-      if turns.has(0) { continue }
-      is_covered = turns.all(t => t > 0) or turns.all(t => t < 0)
+      expected = expected_color(a, b, c, (from, to) => {
+        10_000 * turn(from, to, base) + turn(from, to, little)
+      }) else continue
+
       (p, q, r) = (huge * F64(base.p), huge * F64(base.q), huge * F64(base.r))
       point = Trilinear { p: p + F64(little.p), q: q + F64(little.q), r: r + F64(little.r) }
-      expect color_at(shards, point) == if is_covered { red } else { paint.ivory }
+      expect color_at(shards, point) == expected
     }
   }
 }
