@@ -171,12 +171,26 @@ fn Poster.pixel(self, index: Int) -> Pixel {
   :painted(paint.from_light(light.scale(1.0 / F64(@smooth).powi(2))))
 }
 
-pub proof fn lines_and_the_spotlight_keep_the_same_pixels_over_the_limit(
+// How many of the pixels before `end` exceed the limit.
+spec fn Poster.count_over_limit(self, end: Int) -> Int {
+  range_list(0, end).count(index => @pixel(index) is :over_limit)
+}
+
+pub proof fn coloring_never_changes_which_pixels_exceed_the_limit(
   poster: Poster,
-  index: Int,
+  pattern: Pattern,
+  lines: Lines?,
+  spotlight: Bool,
+  end: Int,
 ) {
-  claim (poster.pixel(index) is :over_limit)
-    == (Poster { ..poster, lines: none, spotlight: false }.pixel(index) is :over_limit)
+  require not spotlight or pattern is not :checkerboard(_)  // No poster has both.
+
+  spec recolored = Poster { ..poster, pattern, lines, spotlight }
+  claim every index: Int {
+    (recolored.pixel(index) is :over_limit) == (poster.pixel(index) is :over_limit)
+  }
+
+  claim recolored.count_over_limit(end) == poster.count_over_limit(end)
 }
 
 spec fn shows(bytes: [u8], index: Int, pixel: Pixel, border: Color) -> Bool {
@@ -204,25 +218,6 @@ fn encode(pixels: [Pixel], border: Color) -> Band {
   }
 
   Band { bytes, over_limit: pixels.count(pixel => pixel is :over_limit) }
-}
-
-spec fn Poster.count_over_limit(self, end: Int) -> Int {
-  range_list(0, end).count(index => @pixel(index) is :over_limit)
-}
-
-pub proof fn a_checkerboards_colors_keep_the_same_pixels_over_the_limit(
-  poster: Poster,
-  checker: Checker,
-  end: Int,
-) {
-  require poster.pattern is :checkerboard(_)
-
-  spec recolored = Poster { ..poster, pattern: :checkerboard(checker) }
-  claim every index: Int {
-    (recolored.pixel(index) is :over_limit) == (poster.pixel(index) is :over_limit)
-  }
-
-  claim recolored.count_over_limit(end) == poster.count_over_limit(end)
 }
 
 fn Poster.header(self) -> Text { "P6\n{@view.width} {@view.height}\n255\n" }
