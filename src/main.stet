@@ -6,6 +6,7 @@ import system
 import ./folding { Limit, Mirrors }
 import ./paint { Paint }
 import ./poster { Lines, Pattern, Poster, Smoothing }
+import ./ppm
 import ./shards { Shard }
 import ./space { Corner, Corners }
 import ./triangle
@@ -221,14 +222,14 @@ fn print_report(options: Options, over_limit: Int) {
 
 fn run(options: Options) {
   // What's written is the poster that was asked for, and what's reported is its count.
-  claim before Poster.write(written, _, _) {
+  claim before ppm.write(written, _, _) {
     any Options.poster(given) returned asked {
       identical(given, options) and identical(written, asked)
     }
   }
 
-  claim Poster.write.calls.size <= 1
-  claim before print_report(_, count) { last Poster.write returned counted and count == counted }
+  claim ppm.write.calls.size <= 1
+  claim before print_report(_, count) { last ppm.write returned counted and count == counted }
   claim if succeeds { io.save_or_print returned _ and print_report called }
 
   // It saves only to `--out`, and only after learning that that isn't the file of shards.
@@ -257,9 +258,9 @@ fn run(options: Options) {
   var over_limit = 0
   io.save_or_print(options.out?.path(), add => {
     // The file is replaced if this succeeds, so it mustn't hide a failure halfway through.
-    claim if succeeds { Poster.write returned _ }
+    claim if succeeds { ppm.write returned _ }
 
-    over_limit = poster.write(add)
+    over_limit = ppm.write(poster, add)
   }) catch e {
     fail write_failure(e)
   }

@@ -1,6 +1,5 @@
-// Colors each pixel, and writes them as a binary PPM.
+// Colors each pixel of a poster, or finds that it exceeds the limit.
 import colors { Color }
-import parallel
 import vectors { Vec2, Vec3, vec2 }
 import ./folding { Folded, Limit, Mirrors }
 import ./paint { Checker, Paint }
@@ -34,10 +33,7 @@ type Sample = painted(Color) | dimmed(Color) | over_limit
 // The share of its light that a dimmed sample keeps.
 const dimness = 0.25
 
-type Pixel = painted(Color) | over_limit
-
-// A run of the picture's pixels, and how many of them exceeded the limit.
-data Band { bytes: List<u8>, over_limit: Int }
+pub type Pixel = painted(Color) | over_limit
 
 fn Pattern.color(self, folded: Folded) -> Color {
   match self {
@@ -154,7 +150,7 @@ spec fn Poster.all_fold(self, index: Int, count: Int, down: Int) -> Bool {
 
 // One sample over the limit puts the whole pixel over it, so a pixel that's counted has exactly the
 // border color, and none that isn't counted has any part missing.
-fn Poster.pixel(self, index: Int) -> Pixel {
+pub fn Poster.pixel(self, index: Int) -> Pixel {
   claim (result is not :over_limit) == every down in 0..@smooth { @all_fold(index, @smooth, down) }
 
   var light = Vec3.zero<F64>()
@@ -172,7 +168,7 @@ fn Poster.pixel(self, index: Int) -> Pixel {
 }
 
 // How many of the pixels before `end` exceed the limit.
-spec fn Poster.count_over_limit(self, end: Int) -> Int {
+pub spec fn Poster.count_over_limit(self, end: Int) -> Int {
   range_list(0, end).count(index => @pixel(index) is :over_limit)
 }
 
@@ -191,80 +187,4 @@ pub proof fn coloring_never_changes_which_pixels_exceed_the_limit(
   }
 
   claim recolored.count_over_limit(end) == poster.count_over_limit(end)
-}
-
-spec fn shows(bytes: [u8], index: Int, pixel: Pixel, border: Color) -> Bool {
-  color = if pixel is :painted(painted) { painted } else { border }
-  bytes[3 * index] == color.red()
-    and bytes[3 * index + 1] == color.green()
-    and bytes[3 * index + 2] == color.blue()
-}
-
-fn encode(pixels: [Pixel], border: Color) -> Band {
-  claim result.bytes.size == 3 * pixels.size
-  claim result.over_limit == pixels.count(pixel => pixel is :over_limit)
-  claim every i in 0..pixels.size { shows(result.bytes, i, pixels[i], border) }
-
-  var bytes = List<u8>()
-  for pixel in pixels {
-    color = match pixel {
-      :painted(painted) => painted
-      :over_limit => border
-    }
-
-    bytes.push(color.red())
-    bytes.push(color.green())
-    bytes.push(color.blue())
-  }
-
-  Band { bytes, over_limit: pixels.count(pixel => pixel is :over_limit) }
-}
-
-fn Poster.header(self) -> Text { "P6\n{@view.width} {@view.height}\n255\n" }
-
-// Returns how many pixels exceeded the limit. It draws a band at a time, so that a large poster
-// takes no more memory than a small one.
-pub fn Poster.write<E>(self, add: fn([u8]) fails E, band_size: Int = 1 << 18) -> Int {
-  require band_size > 0
-
-  claim if succeeds { result == @count_over_limit(@view.width * @view.height) }
-
-  add(@header())
-  area = @view.width * @view.height
-  var start = 0, over_limit = 0
-  while start < area {
-    invariant 0 <= start <= area and over_limit == @count_over_limit(start)
-
-    pixels = parallel.filled_by(min(band_size, area - start), i => @pixel(start + i))
-    band = encode(pixels, @border)
-    add(band.bytes)
-    over_limit += band.over_limit
-    start += pixels.size
-  }
-
-  over_limit
-}
-
-// Whether these bytes are the header and then the poster's first pixels, each in its own place.
-spec fn Poster.begins_with(self, file: [u8]) -> Bool {
-  file.starts_with(@header()) and every index in 0..(file.size - @header().size) / 3 {
-    shows(file[@header().size..], index, @pixel(index), @border)
-  }
-}
-
-pub data Written { file: List<u8>, over_limit: Int }
-
-// Collects all that `write` hands on. A function can't make claims about the calls of its own
-// closure, so those about the bytes of `write` stand here.
-pub fn Poster.written(self, band_size: Int) -> Written {
-  require band_size > 0
-
-  claim result.file.size == @header().size + 3 * @view.width * @view.height
-  claim @begins_with(result.file)
-  claim result.over_limit == @count_over_limit(@view.width * @view.height)
-
-  var file = List<u8>()
-  over_limit = @write(bytes => file.extend(bytes), band_size)
-
-  Written { file, over_limit }
 }

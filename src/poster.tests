@@ -1,4 +1,5 @@
 import math { pi }
+import ./ppm { Written }
 import ./space { Corners }
 import ./triangle
 
@@ -24,7 +25,7 @@ fn checkerboard(corners: Corners, width: Int, height: Int, limit: Limit = 1000) 
 data Picture { pixels: List<Color>, over_limit: Int }
 
 fn Poster.picture(self, band_size: Int = 1000) -> Picture {
-  Written { file, over_limit } = @written(band_size)
+  Written { file, over_limit } = ppm.written(self, band_size)
   body = file.strip_prefix("P6\n{@view.width} {@view.height}\n255\n") else panic("a bad header")
   expect body.size == 3 * @view.width * @view.height
   Picture { pixels: body.chunks(3).map(rgb => colors.rgb(rgb[0], rgb[1], rgb[2])), over_limit }
