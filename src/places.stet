@@ -71,8 +71,9 @@ fn determinant(a: Vec3<F64>, b: Vec3<F64>, c: Vec3<F64>) -> F64 {
     (a.x, b.z, -c.y),
     (a.y, b.x, -c.z),
   ] {
-    // `add_product` is exact for two factors, and each term has three. `mul_add` doesn't round x *
-    // y before it subtracts, so it recovers what rounding lost, and the two parts add up to x * y.
+    // `add_product` is exact for two factors, but a term has three. So the first two's product is
+    // split into its rounded value and what that rounding lost, which `mul_add` recovers because
+    // it subtracts before it rounds.
     rounded = x * y
     lost = x.mul_add(y, -rounded)
     sum.add_product(rounded, z)
